@@ -1,0 +1,81 @@
+// What a drone can be told: actions to take, and settings to hold.
+
+// A place, or a step from one place to another, in meters.
+pub data Point { east: i32 = 0, north: i32 = 0 }
+
+pub type Band = visible | infrared | thermal
+
+pub data Settings {
+  height: u16 = 30,  // In meters above the ground, while the drone flies.
+  speed: u8 = 10,    // In meters a second.
+  zoom: u8 = 1,
+  band: Band = :visible,
+}
+
+// A value for one field of Settings.
+pub type Setting = height(u16) | speed(u8) | zoom(u8) | band(Band)
+
+// No action changes a setting. Only scopes do, so the machine can always put the old value back.
+pub type Action =
+  | take_off
+  | land
+  | fly_to(Point)
+  | start_camera
+  | stop_camera
+  // Flies to the point and takes a photo. It's one action so that nothing can come between the two.
+  | photograph(Point)
+  | swap_battery
+
+pub type Command = act(Action) | set(Setting)
+
+pub fn Settings.apply(edit self, setting: Setting) {
+  match setting {
+    :height(meters) => @height = meters
+    :speed(speed) => @speed = speed
+    :zoom(zoom) => @zoom = zoom
+    :band(band) => @band = band
+  }
+}
+
+// Returns the next setting to send to a drone that has these settings and should have `wanted`.
+internal fn Settings.next_change(self, wanted: Settings) -> Setting? {
+  claim (result is none) == (self == wanted)
+  claim if result is some(setting) { wanted.includes(setting) and not @includes(setting) }
+
+  if @height != wanted.height { return :height(wanted.height) }
+  if @speed != wanted.speed { return :speed(wanted.speed) }
+  if @zoom != wanted.zoom { return :zoom(wanted.zoom) }
+  if @band != wanted.band { return :band(wanted.band) }
+  none
+}
+
+spec fn Settings.includes(self, setting: Setting) -> Bool {
+  match setting {
+    :height(meters) => @height == meters
+    :speed(speed) => @speed == speed
+    :zoom(zoom) => @zoom == zoom
+    :band(band) => @band == band
+  }
+}
+
+Point is Shown {
+  fn text(self) -> Text { "({@east}, {@north})" }
+}
+
+Command is Shown {
+  fn text(self) -> Text {
+    match self {
+      :act(:take_off) => "take off"
+      :act(:land) => "land"
+      :act(:fly_to(point)) => "fly to {point}"
+      :act(:start_camera) => "start camera"
+      :act(:stop_camera) => "stop camera"
+      :act(:photograph(point)) => "photograph {point}"
+      :act(:swap_battery) => "swap battery"
+      :set(:height(meters)) => "height {meters} m"
+      :set(:speed(speed)) => "speed {speed} m/s"
+      :set(:zoom(zoom)) => "zoom {zoom}x"
+      :set(:band(band)) => "band {band.name}"
+    }
+  }
+}
