@@ -1,0 +1,81 @@
+// A simulated drone. It refuses any command that a real one couldn't follow, so flying a script on
+// it shows a missing or doubled entry or exit routine.
+
+import ./commands { Action, Command, Point, Settings }
+
+pub data Photo { place: Point, settings: Settings }
+
+pub type Fault = in_the_air | on_the_ground | camera_is_on | camera_is_off | battery_too_low
+
+Fault is Shown {
+  fn text(self) -> Text {
+    match self {
+      :in_the_air => "the drone is in the air"
+      :on_the_ground => "the drone is on the ground"
+      :camera_is_on => "the camera is on"
+      :camera_is_off => "the camera is off"
+      :battery_too_low => "the battery is too low to fly that far"
+    }
+  }
+}
+
+// The battery is measured in the meters of level flight that it's good for. Nothing else drains it.
+pub type Drone {
+  full_charge: u32,
+  pub readonly charge: u32,
+  pub readonly settings: Settings,
+  pub readonly place: Point = Point {},
+  pub readonly is_flying: Bool = false,
+  pub readonly is_camera_on: Bool = false,
+  pub readonly photos: List<Photo> = [],
+}
+
+// Returns a drone on the ground at (0, 0), with a full battery and its camera off.
+pub fn Drone.new(full_charge: u32, settings: Settings = Settings {}) -> Drone {
+  Drone { full_charge, charge: full_charge, settings }
+}
+
+pub fn Drone.obey(edit self, command: Command) fails Fault {
+  claim if fails { identical(self, old self) }
+
+  match command {
+    :set(setting) => @settings.apply(setting)
+    :act(action) => @act(action)
+  }
+}
+
+fn Drone.act(edit self, action: Action) fails Fault {
+  if fault_of(action, @is_flying, @is_camera_on) is some(fault) { fail fault }
+  match action {
+    :take_off => @is_flying = true
+    :land => @is_flying = false
+    :fly_to(place) => @fly_to(place)
+    :start_camera => @is_camera_on = true
+    :stop_camera => @is_camera_on = false
+    :photograph(place) => {
+      @fly_to(place)
+      @photos.push(Photo { place, settings: @settings })
+    }
+    :swap_battery => @charge = @full_charge
+  }
+}
+
+table fault_of(action: Action, is_flying: Bool, is_camera_on: Bool) -> Fault? {
+  :take_off or :swap_battery            | true  | _     => :in_the_air
+  :land or :fly_to(_) or :photograph(_) | false | _     => :on_the_ground
+  :start_camera                         | _     | true  => :camera_is_on
+  :stop_camera or :photograph(_)        | _     | false => :camera_is_off
+  _                                     | _     | _     => none
+}
+
+fn Drone.fly_to(edit self, place: Point) fails Fault {
+  @charge = u32.of(Int(@charge) - distance(@place, place)) else fail Fault.battery_too_low
+  @place = place
+}
+
+// Rounds up to a whole meter.
+fn distance(from: Point, to: Point) -> Int {
+  east = F64(to.east) - F64(from.east)
+  north = F64(to.north) - F64(from.north)
+  (east * east + north * north).sqrt().ceil().to_int() else panic("coordinates have only 32 bits")
+}
