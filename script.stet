@@ -1,0 +1,146 @@
+// The scopes, routines and missions that a machine can fly, compiled as they're added.
+//
+// A definition can only refer to earlier ones, so there's no recursion, and every mission ends.
+
+import ./commands { Action, Point, Setting, Settings }
+
+// An id belongs to the script that returned it.
+pub type ScopeId = index of Script.scopes
+pub type RoutineId = index of Script.routines
+pub type MissionId = index of Script.missions
+
+// The settings hold from before the entry routine until after the exit routine. Missions share a
+// scope wherever they are, so the points in those two routines are measured from (0, 0).
+pub data Scope {
+  name: Text,
+  entry: List<Action> = [],
+  exit: List<Action> = [],
+  settings: List<Setting> = [],
+}
+
+pub type Step =
+  // The action's point is measured from the routine's origin, which is its caller's.
+  | act(Action)
+  | call(RoutineId)
+  // Calls the routine inside the scopes, of which the first is the outermost.
+  | inside(List<ScopeId>, RoutineId)
+  // Calls the routine this many times, and moves its origin by the Point after each.
+  | repeat(u32, Point, RoutineId)
+
+pub type Refusal = unknown_id | too_far
+
+Refusal is Shown {
+  fn text(self) -> Text {
+    match self {
+      :unknown_id => "the id isn't from this script"
+      :too_far => "the offsets add up to more than {max_reach} m"
+    }
+  }
+}
+
+internal type Instruction =
+  | act(Action)
+  | open(ScopeId)  // The scope stays open until the `end`.
+  | call(Call)
+  | end
+
+internal data Call { address: u32, times: u32 = 1, shift: Point = Point {} }
+
+// No point that the routine visits is further than `reach` from its origin, along either axis.
+internal data Routine { address: u32, reach: Reach }
+internal data Mission { name: Text, routine: Routine }
+
+const max_reach = Int(i32.max_value())
+
+internal type Reach = Int where 0 <= it <= max_reach
+
+pub type Script {
+  pub readonly defaults: Settings,
+  internal scopes: List<Scope> = [],
+  internal missions: List<Mission> = [],
+  internal code: List<Instruction> = [],
+  routines: List<Routine> = [],
+}
+
+// `defaults` are the settings outside every scope, which the drone has to start with.
+pub fn Script.new(defaults: Settings = Settings {}) -> Script { Script { defaults } }
+
+pub fn Script.add_scope(edit self, take scope: Scope) -> ScopeId {
+  @scopes.push(scope)
+  ScopeId(@scopes.size - 1)
+}
+
+pub fn Script.add_routine(edit self, steps: [Step]) -> RoutineId fails Refusal {
+  routine = @compile(steps)
+  @routines.push(routine)
+  RoutineId(@routines.size - 1)
+}
+
+pub fn Script.add_mission(edit self, name: Str, steps: [Step]) -> MissionId fails Refusal {
+  routine = @compile(steps)
+  @missions.push(Mission { name, routine })
+  MissionId(@missions.size - 1)
+}
+
+// Calls that would do nothing are left out, so a mission is over as soon as its last real step is.
+fn Script.compile(edit self, steps: [Step]) -> Routine fails Refusal {
+  var reach: Reach = 0
+  for step in steps { reach = max(reach, @checked_reach(step)) }
+
+  var body = List<Instruction>()
+  for step in steps {
+    instruction = @compile_step(step)
+    if not @does_nothing(instruction) { body.push(instruction) }
+  }
+
+  Routine { address: @add_code(body), reach }
+}
+
+fn Script.compile_step(edit self, step: Step) -> Instruction {
+  match step {
+    :act(action) => :act(action)
+    :call(routine) => :call(Call { address: routine.address })
+    :repeat(times, shift, routine) => :call(Call { address: routine.address, times, shift })
+    :inside(scopes, routine) => {
+      var wrapper = scopes.map(scope => Instruction.open(scope))
+      call = Instruction.call(Call { address: routine.address })
+      if not @does_nothing(call) { wrapper.push(call) }
+      :call(Call { address: @add_code(wrapper) })
+    }
+  }
+}
+
+fn Script.does_nothing(self, instruction: Instruction) -> Bool {
+  instruction is :call(call) and (call.times == 0 or @code[call.address] is :end)
+}
+
+fn Script.add_code(edit self, body: [Instruction]) -> u32 {
+  address = u32(@code.size)
+  @code.extend(body)
+  @code.push(:end)
+  address
+}
+
+// Checking ids and offsets here means that no mission can fail on one in flight.
+fn Script.checked_reach(self, step: Step) -> Reach fails Refusal {
+  match step {
+    :act(:fly_to(point) | :photograph(point)) => extended_reach(0, point, 1)
+    :act(:take_off | :land | :start_camera | :stop_camera | :swap_battery) => 0
+    :call(routine) => @reach_of(routine)
+    :repeat(times, shift, routine) => extended_reach(@reach_of(routine), shift, max(times, 1) - 1)
+    :inside(scopes, routine) => {
+      if scopes.any(scope => Int(scope) >= @scopes.size) { fail :unknown_id }
+      @reach_of(routine)
+    }
+  }
+}
+
+fn Script.reach_of(self, routine: RoutineId) -> Reach fails Refusal {
+  @routines.get(Int(routine))?.reach else fail :unknown_id
+}
+
+// The reach of a routine whose origin is moved by `shift`, `count` times.
+internal fn extended_reach(reach: Reach, shift: Point, count: u32) -> Reach fails Refusal {
+  stride = max(Int(shift.east).abs(), Int(shift.north).abs())
+  Reach.of(reach + stride * count) else fail :too_far
+}
