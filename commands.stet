@@ -28,6 +28,22 @@ pub type Action =
 
 pub type Command = act(Action) | set(Setting)
 
+internal fn Point.plus(self, other: Point) -> Point {
+  Point { east: @east + other.east, north: @north + other.north }
+}
+
+internal fn Point.times(self, count: u32) -> Point {
+  Point { east: i32(Int(@east) * count), north: i32(Int(@north) * count) }
+}
+
+internal fn Action.moved_by(self, offset: Point) -> Action {
+  match self {
+    :fly_to(point) => :fly_to(point.plus(offset))
+    :photograph(point) => :photograph(point.plus(offset))
+    :take_off | :land | :start_camera | :stop_camera | :swap_battery => self
+  }
+}
+
 pub fn Settings.apply(edit self, setting: Setting) {
   match setting {
     :height(meters) => @height = meters

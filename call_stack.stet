@@ -1,0 +1,103 @@
+// Runs a mission's instructions, and keeps the stacks of all the missions that have begun.
+//
+// A frame links to its caller's, so the top frame is a whole continuation, and saving a stack of
+// any depth means keeping that one frame.
+
+import ./commands { Action, Point }
+import ./scope_tree { NodeId, ScopeTree, root }
+import ./script { Call, MissionId, Script }
+
+type FrameId = index of CallStack.frames
+
+internal type Frame {
+  // The scopes that the mission has open.
+  internal readonly node: NodeId = root,
+  address: u32,
+  // How often the call at `address` has been made, if it repeats.
+  round: u32 = 0,
+  // From the mission's origin to the routine's.
+  offset: Point = Point {},
+  caller: FrameId? = none,
+}
+
+// One list holds every mission's frames, because an interruption always ends before the mission
+// that it interrupted goes on. The frames under each mission's start come first, and are never
+// popped.
+internal type CallStack {
+  frames: List<Frame> = [],
+  permanent_frames: Size = 0,
+  starts: SideTable<MissionId, Frame> = SideTable.new(),
+}
+
+// Makes the calls and opens the scopes that each mission begins with, once and ahead of time, so
+// that starting a mission needn't pass through the scopes that it shares with another.
+internal fn CallStack.new(script: Script, edit tree: ScopeTree) -> CallStack {
+  var stack = CallStack {}
+  for mission in script.missions {
+    var top = Frame { address: mission.routine.address }
+    while script.code[top.address] is :open(_) | :call(_) {
+      _ = stack.step(edit top, Point {}, script, edit tree)
+    }
+
+    stack.starts.push(top)
+  }
+
+  stack.permanent_frames = stack.frames.size
+  stack
+}
+
+internal fn CallStack.start_of(self, mission: MissionId) -> Frame { @starts[mission] }
+
+// A finished mission still has its last scopes open, since the next mission may share them.
+internal fn Frame.is_finished(self, script: Script) -> Bool {
+  @caller is none and script.code[@address] is :end
+}
+
+// Runs one instruction of an unfinished mission, and returns its action if it has one.
+internal fn CallStack.step(
+  edit self,
+  edit top: Frame,
+  origin: Point,
+  script: Script,
+  edit tree: ScopeTree,
+) -> Action? {
+  match script.code[top.address] {
+    :act(action) => {
+      top.address += 1
+      return action.moved_by(origin.plus(top.offset))
+    }
+    :open(scope) => {
+      top.address += 1
+      top.node = tree.child(top.node, scope, script.scopes[scope].settings)
+    }
+    :call(call) => @call(edit top, call, script)
+    :end => {
+      caller = top.caller else panic("a finished mission isn't run")
+      top = @frames[caller]
+      if Int(caller) >= @permanent_frames { @frames.truncate(Int(caller)) }
+    }
+  }
+
+  none
+}
+
+fn CallStack.call(edit self, edit top: Frame, call: Call, script: Script) {
+  round = top.round
+  if round + 1 < call.times {
+    top.round += 1
+  } else {
+    top.round = 0
+    top.address += 1
+  }
+
+  // A routine's last call pushes no frame. This is more than a saving: with no frame to return to,
+  // a mission finishes without closing its last scopes.
+  if script.code[top.address] is not :end {
+    @frames.push(top)
+    top.caller = FrameId(@frames.size - 1)
+  }
+
+  top.address = call.address
+  top.round = 0
+  top.offset = top.offset.plus(call.shift.times(round))
+}
