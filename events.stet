@@ -1,7 +1,10 @@
 // What a machine emits: commands for the drone, and news of scopes and missions for its caller.
 
 import ./commands { Command }
-import ./script { ScopeId }
+import ./script { MissionId, ScopeId }
+
+// One request to fly a mission. A machine numbers its requests from 0.
+pub data Run { mission: MissionId, number: Int }
 
 pub type Event =
   | command(Command)
@@ -11,3 +14,7 @@ pub type Event =
   // A scope was opened or closed inside itself, which changes settings and runs no routine.
   | nested(ScopeId)
   | unnested(ScopeId)
+  // The drone is in the scopes that the mission begins with.
+  | started(Run)
+  // The mission has no more to do. The switch that follows exits its scopes, unless they're shared.
+  | finished(Run)

@@ -1,0 +1,128 @@
+// Chooses the mission to fly, and switches the drone from one mission's scopes to another's.
+
+import ./call_stack { CallStack, Frame }
+import ./commands { Command, Point, Settings }
+import ./events { Event, Run }
+import ./scope_tree { NodeId, ScopeTree, root }
+import ./script { MissionId, Refusal, Script, extended_reach }
+import ./winder { Winder }
+
+// A run that hasn't finished.
+type Job { run: Run, origin: Point, top: Frame }
+
+pub type Machine {
+  script: Script,
+  tree: ScopeTree,
+  stack: CallStack,
+  winder: Winder,
+  requests: Int = 0,
+  waiting: Heap<Job> = Heap(),
+  // The job that's running, or else the one that the drone is being switched to.
+  current: Job? = none,
+  is_running: Bool = false,
+  // What's left of the switch: exit this many scopes, and then enter these, from the last.
+  exits_left: u32 = 0,
+  entries_left: List<NodeId> = [],
+}
+
+pub fn Machine.new(take script: Script) -> Machine {
+  var tree = ScopeTree.new(script.defaults)
+  stack = CallStack.new(script, edit tree)
+  Machine { winder: Winder.new(script), script, tree, stack }
+}
+
+// Asks for a mission to be flown, with its points measured from `origin`.
+pub fn Machine.request(edit self, mission: MissionId, origin: Point = Point {}) -> ignorable Run
+    fails Refusal {
+  definition = @script.missions.get(Int(mission)) else fail :unknown_id
+  _ = extended_reach(definition.routine.reach, origin, 1)
+
+  run = Run { mission, number: @requests }
+  @requests += 1
+  @waiting.push(Job { run, origin, top: @stack.start_of(mission) }, goes_before)
+  run
+}
+
+fn goes_before(a: Job, b: Job) -> Bool { a.run.number < b.run.number }
+
+// Returns the next event, or none once every mission has finished and every scope has been exited.
+pub fn Machine.next(edit self) -> Event? {
+  if @winder.is_crossing() { return @winder.next(@script, @tree) }
+  if @is_running { return @continue_mission() }
+  if @should_switch() { @plan_switch() }
+  @continue_switch()
+}
+
+// Like `next`, for a caller who only wants the commands.
+pub fn Machine.next_command(edit self) -> Command? {
+  loop {
+    if try @next() is :command(command) { return command }
+  }
+}
+
+// The settings of a drone that has obeyed every command so far.
+pub fn Machine.settings(self) -> Settings { @winder.settings }
+
+// Words one of this machine's events for a log.
+pub fn Machine.describe(self, event: Event) -> Text {
+  match event {
+    :command(command) => "{command}"
+    :entered(scope) => "entered {scope.name}"
+    :exited(scope) => "exited {scope.name}"
+    :nested(scope) => "nested {scope.name}"
+    :unnested(scope) => "unnested {scope.name}"
+    :started(run) => "started {run.mission.name}"
+    :finished(run) => "finished {run.mission.name}"
+  }
+}
+
+fn Machine.should_switch(self) -> Bool { @current is none and not @waiting.is_empty() }
+
+fn Machine.plan_switch(edit self) {
+  job = @waiting.pop(goes_before) else panic("a switch is for a waiting job")
+  ancestor = @tree.shared_ancestor(@winder.node, job.top.node, edit @entries_left)
+  @exits_left = @tree.node(@winder.node).depth - @tree.node(ancestor).depth
+  @current = job
+}
+
+fn Machine.continue_switch(edit self) -> Event? {
+  if @exits_left > 0 {
+    @exits_left -= 1
+    @winder.begin_exit(@tree)
+  } else if @entries_left.pop() is some(node) {
+    @winder.begin_entry(node)
+  } else {
+    job = try @current
+    @is_running = true
+    return :started(job.run)
+  }
+
+  @winder.next(@script, @tree)
+}
+
+fn Machine.continue_mission(edit self) -> Event? {
+  edit job = @current else panic("a running machine has a job")
+  while job.top.node == @winder.node {
+    if job.top.is_finished(@script) { return @finish() }
+    if @stack.step(edit job.top, job.origin, @script, edit @tree) is some(action) {
+      return :command(:act(action))
+    }
+  }
+
+  // The mission has either opened one scope, or returned out of some.
+  if @tree.node(job.top.node).depth > @tree.node(@winder.node).depth {
+    @winder.begin_entry(job.top.node)
+  } else {
+    @winder.begin_exit(@tree)
+  }
+
+  @winder.next(@script, @tree)
+}
+
+// Plans to exit every scope, which a switch to another job replaces.
+fn Machine.finish(edit self) -> Event {
+  job = @current.take() else panic("a running machine has a job")
+  @is_running = false
+  @exits_left = @tree.node(@winder.node).depth
+  :finished(job.run)
+}
