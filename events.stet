@@ -18,3 +18,7 @@ pub type Event =
   | started(Run)
   // The mission has no more to do. The switch that follows exits its scopes, unless they're shared.
   | finished(Run)
+  // A more urgent mission is taking over. None of this one's scopes has been exited for it yet.
+  | suspended(Run)
+  // The drone is back in the scopes that it was in when the mission was suspended.
+  | resumed(Run)

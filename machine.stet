@@ -8,7 +8,14 @@ import ./script { MissionId, Refusal, Script, extended_reach }
 import ./winder { Winder }
 
 // A run that hasn't finished.
-type Job { run: Run, origin: Point, top: Frame }
+type Job {
+  run: Run,
+  urgency: Int,
+  origin: Point,
+  top: Frame,
+  // It's deeper than `top.node` if the mission was partway through closing several scopes.
+  suspended_in: NodeId? = none,
+}
 
 pub type Machine {
   script: Script,
@@ -31,25 +38,35 @@ pub fn Machine.new(take script: Script) -> Machine {
   Machine { winder: Winder.new(script), script, tree, stack }
 }
 
-// Asks for a mission to be flown, with its points measured from `origin`.
-pub fn Machine.request(edit self, mission: MissionId, origin: Point = Point {}) -> ignorable Run
-    fails Refusal {
+// Asks for a mission to be flown, with its points measured from `origin`. It interrupts a mission
+// of lower urgency, and waits for the others. Call it between any two calls of `next`.
+pub fn Machine.request(
+  edit self,
+  mission: MissionId,
+  urgency: Int = 0,
+  origin: Point = Point {},
+) -> ignorable Run fails Refusal {
   definition = @script.missions.get(Int(mission)) else fail :unknown_id
   _ = extended_reach(definition.routine.reach, origin, 1)
 
   run = Run { mission, number: @requests }
   @requests += 1
-  @waiting.push(Job { run, origin, top: @stack.start_of(mission) }, goes_before)
+  @waiting.push(Job { run, urgency, origin, top: @stack.start_of(mission) }, goes_before)
   run
 }
 
-fn goes_before(a: Job, b: Job) -> Bool { a.run.number < b.run.number }
+fn goes_before(a: Job, b: Job) -> Bool {
+  if a.urgency == b.urgency { a.run.number < b.run.number } else { a.urgency > b.urgency }
+}
 
 // Returns the next event, or none once every mission has finished and every scope has been exited.
 pub fn Machine.next(edit self) -> Event? {
   if @winder.is_crossing() { return @winder.next(@script, @tree) }
-  if @is_running { return @continue_mission() }
-  if @should_switch() { @plan_switch() }
+  if @is_running {
+    return if @should_suspend() { @suspend() } else { @continue_mission() }
+  }
+
+  if @is_outranked() { @plan_switch() }
   @continue_switch()
 }
 
@@ -73,16 +90,37 @@ pub fn Machine.describe(self, event: Event) -> Text {
     :unnested(scope) => "unnested {scope.name}"
     :started(run) => "started {run.mission.name}"
     :finished(run) => "finished {run.mission.name}"
+    :suspended(run) => "suspended {run.mission.name}"
+    :resumed(run) => "resumed {run.mission.name}"
   }
 }
 
-fn Machine.should_switch(self) -> Bool { @current is none and not @waiting.is_empty() }
+// Whether a waiting job should become the current one.
+fn Machine.is_outranked(self) -> Bool {
+  first = @waiting.peek() else return false
+  job = @current else return true
+  goes_before(first, job)
+}
 
+// A mission with nothing left to do finishes instead, or it would be resumed only to exit again.
+fn Machine.should_suspend(self) -> Bool {
+  @is_outranked() and @current is some(job) and not job.top.is_finished(@script)
+}
+
+fn Machine.suspend(edit self) -> Event {
+  edit job = @current else panic("a running machine has a job")
+  job.suspended_in = @winder.node
+  @is_running = false
+  :suspended(job.run)
+}
+
+// Plans from wherever the drone is now, which may be partway through another switch.
 fn Machine.plan_switch(edit self) {
   job = @waiting.pop(goes_before) else panic("a switch is for a waiting job")
-  ancestor = @tree.shared_ancestor(@winder.node, job.top.node, edit @entries_left)
+  destination = job.suspended_in else job.top.node
+  ancestor = @tree.shared_ancestor(@winder.node, destination, edit @entries_left)
   @exits_left = @tree.node(@winder.node).depth - @tree.node(ancestor).depth
-  @current = job
+  if replace(edit @current, job) is some(displaced) { @waiting.push(displaced, goes_before) }
 }
 
 fn Machine.continue_switch(edit self) -> Event? {
@@ -94,7 +132,7 @@ fn Machine.continue_switch(edit self) -> Event? {
   } else {
     job = try @current
     @is_running = true
-    return :started(job.run)
+    return if job.suspended_in is none { :started(job.run) } else { :resumed(job.run) }
   }
 
   @winder.next(@script, @tree)
