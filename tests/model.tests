@@ -1,0 +1,177 @@
+// A slow, plain machine to compare the real one with. It writes each mission out in full, keeps
+// open scopes in lists, and works settings out from the defaults every time.
+import missions { Action, Event, Point, Run, ScopeId, Setting, Step }
+import ./worlds { Request, World }
+
+type Token = open(ScopeId) | close | act(Action)
+
+// `scopes` are those that the job needs in order to start or resume.
+type Job {
+  run: Run,
+  urgency: Int,
+  tokens: List<Token>,
+  scopes: List<ScopeId>,
+  has_started: Bool = false,
+}
+
+type Model {
+  world: World,
+  requests: Int = 0,
+  jobs: List<Job> = [],  // The most urgent is first.
+  running: Job? = none,
+  open: List<ScopeId> = [],
+  pending: Deque<Event> = Deque(),
+}
+
+fn tokens_of(world: World, steps: [Step], origin: Point) -> List<Token> {
+  var tokens = List<Token>()
+  for step in steps {
+    match step {
+      :act(:fly_to(point)) => tokens.push(:act(:fly_to(sum_of(origin, point))))
+      :act(:photograph(point)) => tokens.push(:act(:photograph(sum_of(origin, point))))
+      :act(action) => tokens.push(:act(action))
+      :call(routine) => tokens += tokens_of(world, world.routines[Int(routine)], origin)
+      :inside(scopes, routine) => {
+        for scope in scopes { tokens.push(:open(scope)) }
+        tokens += tokens_of(world, world.routines[Int(routine)], origin)
+        for _ in scopes { tokens.push(:close) }
+      }
+      :repeat(times, shift, routine) => {
+        var moved = origin
+        for _ in 0..times {
+          tokens += tokens_of(world, world.routines[Int(routine)], moved)
+          moved = sum_of(moved, shift)
+        }
+      }
+    }
+  }
+
+  tokens
+}
+
+fn sum_of(a: Point, b: Point) -> Point { Point { east: a.east + b.east, north: a.north + b.north } }
+
+// The scopes that a mission begins and ends with are left to the switches around it.
+fn Model.request(edit self, request: Request) {
+  var tokens = tokens_of(@world, @world.missions[Int(request.mission)], request.origin)
+  var scopes = List<ScopeId>()
+  while tokens.last() is some(:close) { _ = tokens.pop() }
+  while tokens.first() is some(:open(scope)) {
+    scopes.push(scope)
+    tokens.remove(0)
+  }
+
+  run = Run { mission: request.mission, number: @requests }
+  @requests += 1
+  @queue(Job { run, urgency: request.urgency, tokens, scopes })
+}
+
+fn Model.queue(edit self, take job: Job) {
+  @jobs.push(job)
+  @jobs.sort_by(queued => (-queued.urgency, queued.run.number))
+}
+
+fn Model.next(edit self) -> Event? {
+  if @pending.is_empty() {
+    if @running.take() is some(job) { @advance(job) } else { @switch() }
+  }
+
+  @pending.pop_front()
+}
+
+fn Model.advance(edit self, take job: Job) {
+  if job.tokens.is_empty() {
+    @pending.push_back(:finished(job.run))
+  } else if @jobs.any(other => other.urgency > job.urgency) {
+    @pending.push_back(:suspended(job.run))
+    @queue(Job { ..job, scopes: @open, has_started: true })
+  } else {
+    match job.tokens.remove(0) {
+      :open(scope) => @enter(scope)
+      :close => @exit()
+      :act(action) => @send([action])
+    }
+
+    @running = job
+  }
+}
+
+fn Model.switch(edit self) {
+  wanted: List<ScopeId> = if @jobs.is_empty() { [] } else { @jobs[0].scopes }
+  if wanted.first_items(@open.size) != @open {
+    @exit()
+  } else if wanted != @open {
+    @enter(wanted[@open.size])
+  } else if not @jobs.is_empty() {
+    job = @jobs.remove(0)
+    @pending.push_back(if job.has_started { :resumed(job.run) } else { :started(job.run) })
+    @running = job
+  }
+}
+
+fn Model.enter(edit self, scope: ScopeId) {
+  was_open = @open.has(scope)
+  @move_to(@open + [scope])
+  if was_open { return @pending.push_back(:nested(scope)) }
+  @send(@world.scopes[Int(scope)].entry)
+  @pending.push_back(:entered(scope))
+}
+
+fn Model.exit(edit self) {
+  var outer = copy @open
+  scope = outer.pop() else panic("a scope is open")
+  stays_open = outer.has(scope)
+  if not stays_open { @send(@world.scopes[Int(scope)].exit) }
+  @move_to(outer)
+  @pending.push_back(if stays_open { :unnested(scope) } else { :exited(scope) })
+}
+
+fn Model.send(edit self, actions: [Action]) {
+  for action in actions { @pending.push_back(:command(:act(action))) }
+}
+
+fn Model.move_to(edit self, take open: List<ScopeId>) {
+  before = settings_in(@world, @open)
+  @open = open
+  for setting in settings_in(@world, @open) {
+    if not before.has(setting) { @pending.push_back(:command(:set(setting))) }
+  }
+}
+
+fn settings_in(world: World, open: [ScopeId]) -> [Setting; 4] {
+  defaults = world.script.defaults
+  var settings: [Setting; 4] = [
+    :height(defaults.height),
+    :speed(defaults.speed),
+    :zoom(defaults.zoom),
+    :band(defaults.band),
+  ]
+  for scope in open {
+    for setting in world.scopes[Int(scope)].settings {
+      settings[
+        match setting {
+          :height(_) => 0
+          :speed(_) => 1
+          :zoom(_) => 2
+          :band(_) => 3
+        }
+      ] = setting
+    }
+  }
+
+  settings
+}
+
+test "the machine agrees with the plain one, event for event" (seed: u32) {
+  for variation in 0..10 {
+    world = World.new(u64(seed) * 10 + u64(variation))
+    var model = Model { world }
+    for time, event in world.fly() {
+      if world.schedule.get(time) is some(requests) {
+        for request in requests { model.request(request) }
+      }
+
+      expect event == model.next()
+    }
+  }
+}

@@ -1,0 +1,112 @@
+// Random scripts and requests, and what the machine does with them. There are few scopes, so that
+// missions often share one, nest it differently or open it inside itself.
+import missions {
+  Action, Event, Machine, MissionId, Point, RoutineId, Scope, ScopeId, Script, Setting, Settings,
+  Step,
+}
+import random { Rng }
+
+pub data Request { mission: MissionId, urgency: Int, origin: Point }
+
+// The lists hold what was added to the script, in the order of its ids.
+pub data World {
+  script: Script,
+  scopes: List<Scope> = [],
+  routines: List<List<Step>> = [],
+  missions: List<List<Step>> = [],
+  // The requests that are made before each of the first calls of `next`.
+  schedule: List<List<Request>> = [],
+}
+
+pub fn World.new(seed: u64) -> World {
+  var rng = random.new(seed)
+  var world = World { script: Script.new(Settings { height: 1, speed: 2 }) }
+
+  var scopes = List<ScopeId>()
+  for _ in 0..=rng.below(4) {
+    scope = random_scope(edit rng)
+    scopes.push(world.script.add_scope(scope))
+    world.scopes.push(scope)
+  }
+
+  var routines = List<RoutineId>()
+  for _ in 0..=rng.below(4) {
+    steps = random_steps(edit rng, scopes, routines)
+    routines.push(world.script.add_routine(steps))
+    world.routines.push(steps)
+  }
+
+  world.schedule = List.filled(1 + rng.below(80), List<Request>())
+  for _ in 0..3 {
+    steps = random_steps(edit rng, scopes, routines)
+    mission = world.script.add_mission("", steps)
+    world.missions.push(steps)
+    for _ in 0..=rng.below(3) {
+      request = Request { mission, urgency: rng.below(5), origin: random_point(edit rng) }
+      world.schedule[rng.below(world.schedule.size)].push(request)
+    }
+  }
+
+  world
+}
+
+// Returns what each call of `next` gave, until the schedule has ended and the machine is idle.
+pub fn World.fly(self) -> List<Event?> {
+  var machine = Machine.new(@script), events = List<Event?>()
+  while events.size < @schedule.size or events[events.size - 1] is not none {
+    if @schedule.get(events.size) is some(requests) {
+      for request in requests {
+        machine.request(request.mission, request.urgency, request.origin)
+      }
+    }
+
+    events.push(machine.next())
+  }
+
+  events
+}
+
+fn random_scope(edit rng: Rng) -> Scope {
+  Scope {
+    name: "",
+    entry: List.filled_by(rng.below(4), _ => random_action(edit rng)),
+    exit: List.filled_by(rng.below(4), _ => random_action(edit rng)),
+    settings: List.filled_by(rng.below(4), _ => random_setting(edit rng)),
+  }
+}
+
+fn random_steps(edit rng: Rng, scopes: [ScopeId], routines: [RoutineId]) -> List<Step> {
+  List.filled_by(rng.below(4), _ => random_step(edit rng, scopes, routines))
+}
+
+fn random_step(edit rng: Rng, scopes: [ScopeId], routines: [RoutineId]) -> Step {
+  routine = rng.choice(routines) else return :act(random_action(edit rng))
+  match rng.below(7) {
+    0 => :act(random_action(edit rng))
+    1 => :call(routine)
+    2 => :repeat(u32(rng.below(4)), random_point(edit rng), routine)
+    else => :inside(List.filled_by(rng.below(4), _ => scopes[rng.below(scopes.size)]), routine)
+  }
+}
+
+fn random_action(edit rng: Rng) -> Action {
+  match rng.below(3) {
+    0 => :swap_battery
+    1 => :fly_to(random_point(edit rng))
+    else => :photograph(random_point(edit rng))
+  }
+}
+
+fn random_setting(edit rng: Rng) -> Setting {
+  value = u8(rng.below(3))
+  match rng.below(4) {
+    0 => :height(value)
+    1 => :speed(value)
+    2 => :zoom(value)
+    else => :band(missions.Band.all[value])
+  }
+}
+
+fn random_point(edit rng: Rng) -> Point {
+  Point { east: i32(rng.below(200) - 100), north: i32(rng.below(200) - 100) }
+}
