@@ -6,6 +6,8 @@ import missions {
 }
 import random { Rng }
 
+pub const defaults = Settings { height: 1, speed: 2 }
+
 pub data Request { mission: MissionId, urgency: Int, origin: Point }
 
 // The lists hold what was added to the script, in the order of its ids.
@@ -20,7 +22,7 @@ pub data World {
 
 pub fn World.new(seed: u64) -> World {
   var rng = random.new(seed)
-  var world = World { script: Script.new(Settings { height: 1, speed: 2 }) }
+  var world = World { script: Script.new(defaults) }
 
   var scopes = List<ScopeId>()
   for _ in 0..=rng.below(4) {
