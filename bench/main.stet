@@ -1,0 +1,104 @@
+// Times the machine, and exits with 1 if a switch gets slower under many shared scopes.
+import missions { Machine, MissionId, Point, RoutineId, Scope, ScopeId, Script }
+
+// A switch that visited a million shared scopes would be thousands of times slower, so this can
+// leave plenty of room for a noisy computer.
+const allowed_slowdown = 10.0
+
+// Each scope is opened by a call that has more to do afterward, so the stack is as deep as the
+// scopes.
+fn nest(edit script: Script, scopes: [ScopeId], body: RoutineId) -> RoutineId {
+  var routine = body
+  for scope in reverse scopes {
+    routine = script.add_routine([:inside([scope], routine), :act(:fly_to(Point {}))])
+  }
+
+  routine
+}
+
+fn add_scopes(edit script: Script, count: Size, height: u16) -> List<ScopeId> {
+  scope = Scope {
+    name: "",
+    entry: [:start_camera],
+    exit: [:stop_camera],
+    settings: [:height(height)],
+  }
+
+  List.filled_by(count, _ => script.add_scope(scope))
+}
+
+fn run_until_mission_has_control(edit machine: Machine) {
+  while machine.next() is some(event) and event is not :started(_) | :resumed(_) {}
+}
+
+fn interrupt_and_resume(edit machine: Machine, interruption: MissionId) {
+  machine.request(interruption, urgency: 1)
+  run_until_mission_has_control(edit machine)
+  run_until_mission_has_control(edit machine)
+}
+
+// Prints and returns the best time for an interruption and the resumption after it, in nanoseconds.
+fn time_switch(shared_count: Size, own_count: Size) -> F64 {
+  var script = Script.new()
+  shared = add_scopes(edit script, shared_count, 20)
+  high = add_scopes(edit script, own_count, 40)
+  low = add_scopes(edit script, own_count, 5)
+  photo = script.add_routine([:act(:photograph(Point {}))])
+  deep_photo = nest(edit script, shared + high, photo)
+  survey = script.add_mission("survey", [:call(deep_photo)])
+  look = script.add_mission("look", [:inside(shared + low, photo)])
+
+  var machine = Machine.new(script), best = F64.infinity()
+  machine.request(survey)
+  run_until_mission_has_control(edit machine)
+  for _ in 0..5 {
+    start = Clock.monotonic()
+    var count = 0
+    while Clock.monotonic() - start < 20ms or count == 0 {
+      for _ in 0..100 { interrupt_and_resume(edit machine, look) }
+      count += 100
+    }
+
+    best = min(best, nanoseconds_since(start) / F64(count))
+  }
+
+  while machine.next() is not none {}
+  Console.print(
+    "{shared_count} shared scopes, {own_count} more in each mission: {best.to_fixed(0)} ns there and back"
+  )
+  best
+}
+
+fn time_survey(scopes_per_photo: Size) {
+  var script = Script.new()
+  scopes = add_scopes(edit script, scopes_per_photo, 5)
+  photo = script.add_routine([:act(:photograph(Point {}))])
+  stop = script.add_routine([:inside(scopes, photo)])
+  row = script.add_routine([:repeat(2000, Point { east: 1 }, stop)])
+  survey = script.add_mission("survey", [:repeat(2000, Point { north: 1 }, row)])
+
+  var machine = Machine.new(script), events = 0
+  machine.request(survey)
+  start = Clock.monotonic()
+  while machine.next() is not none { events += 1 }
+  each_event = nanoseconds_since(start) / F64(events)
+  Console.print(
+    "4 million photos, each in {scopes_per_photo} scopes: {each_event.to_fixed(1)} ns an event"
+  )
+}
+
+fn nanoseconds_since(start: MonotonicTime) -> F64 {
+  (Clock.monotonic() - start).float_seconds() * 1e9
+}
+
+fn main() -> u8 {
+  time_survey(0)
+  time_survey(2)
+  _ = time_switch(1, 1000)
+  shallow = time_switch(1, 1)
+  deep = time_switch(1_000_000, 1)
+  if deep <= shallow * allowed_slowdown { return 0 }
+
+  Log.line("a switch is paying for the scopes that it shares")
+  1
+}
