@@ -46,6 +46,9 @@ pub fn Machine.request(
   urgency: Int = 0,
   origin: Point = Point {},
 ) -> ignorable Run fails Refusal {
+  claim identical(self, Machine { ..old self, requests: @requests, waiting: @waiting })
+  claim if fails { identical(self, old self) }
+
   definition = @script.missions.get(Int(mission)) else fail :unknown_id
   _ = extended_reach(definition.routine.reach, origin, 1)
 
@@ -61,6 +64,12 @@ fn goes_before(a: Job, b: Job) -> Bool {
 
 // Returns the next event, or none once every mission has finished and every scope has been exited.
 pub fn Machine.next(edit self) -> Event? {
+  // However urgent a waiting job is, no mission moves while an entry or exit is under way.
+  claim if (old @winder).is_crossing() {
+    result is some(:command(_) | :entered(_) | :exited(_) | :nested(_) | :unnested(_))
+      and identical(self, Machine { ..old self, winder: @winder })
+  }
+
   if @winder.is_crossing() { return @winder.next(@script, @tree) }
   if @is_running {
     return if @should_suspend() { @suspend() } else { @continue_mission() }

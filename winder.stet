@@ -42,6 +42,10 @@ internal fn Winder.begin_exit(edit self, tree: ScopeTree) {
 
 // Returns the next event of the entry or exit that's under way, or none if there isn't one.
 internal fn Winder.next(edit self, script: Script, tree: ScopeTree) -> Event? {
+  claim if (old self).is_crossing() and not @is_crossing() {
+    @settings == tree.node(@node).settings
+  }
+
   match @crossing {
     :settled => none
     :entering => @continue_entry(script, tree)
