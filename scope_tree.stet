@@ -64,7 +64,6 @@ internal fn ScopeTree.shared_ancestor(
   descent.clear()
   var leaving = from, entering = to
   while leaving != entering {
-    invariant @is_within(from, leaving) and @is_within(to, entering)
     invariant every shared: NodeId {
       if @is_within(from, shared) and @is_within(to, shared) {
         @is_within(leaving, shared) and @is_within(entering, shared)
