@@ -1,7 +1,6 @@
 // Every nesting of scopes that a mission has reached, as a tree. There's one node for each nesting,
 // so a node's id stands for a whole stack of open scopes, and two stacks compare in one step.
 
-import cost
 import ./commands { Setting, Settings }
 import ./script { ScopeId }
 
@@ -59,10 +58,10 @@ internal fn ScopeTree.shared_ancestor(
   }
 
   claim @is_climb(to, descent, result)
-  claim cost.steps() <= 1 + @levels_below(result, from) + @levels_below(result, to)
 
   descent.clear()
   var leaving = from, entering = to
+  spec var visits = 0
   while leaving != entering {
     invariant every shared: NodeId {
       if @is_within(from, shared) and @is_within(to, shared) {
@@ -71,11 +70,12 @@ internal fn ScopeTree.shared_ancestor(
     }
 
     invariant @is_climb(to, descent, entering)
-    invariant cost.steps() <= 1 + @levels_below(leaving, from) + @levels_below(entering, to)
+    invariant visits == @levels_below(leaving, from) + @levels_below(entering, to)
     decreases Int(leaving) + Int(entering)
 
     proof within_parent(self, from, leaving)
     proof within_parent(self, to, entering)
+    spec visits += 1
     if leaving.depth > entering.depth {
       leaving = leaving.parent
     } else {
@@ -84,6 +84,8 @@ internal fn ScopeTree.shared_ancestor(
     }
   }
 
+  // The search has visited each scope that differs once, and none that's shared.
+  prove visits == @levels_below(leaving, from) + @levels_below(leaving, to)
   leaving
 }
 

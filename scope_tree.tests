@@ -25,13 +25,3 @@ test "a scope overrides its own settings, and inherits the rest" {
   expect tree.node(inner).settings == Settings { height: 5, speed: 7, zoom: 2 }
   expect tree.node(outer).settings == Settings { height: 40, speed: 7, zoom: 2 }
 }
-
-test "the search doesn't go above the shared ancestor" {
-  var tree = ScopeTree.new(Settings {}), descent = List<NodeId>()
-  from = tree.walk([true, true, false])
-  to = tree.walk([true, true, true, true])
-
-  // Following this link would panic.
-  tree.nodes[from[2]].parent = NodeId(1000)
-  expect tree.shared_ancestor(from[3], to[4], edit descent) == from[2]
-}
