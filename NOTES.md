@@ -18,3 +18,18 @@
 4. A resumed mission has exactly the settings that it had before.
 5. An interrupted mission goes on where it stopped. No action is lost, repeated or moved.
 6. A switch costs only the scopes that differ, however deep the shared scopes or the saved stack.
+
+## Other rules
+- Missions of equal urgency fly in the order of their requests, and a suspended one keeps its place.
+- A switch can itself be interrupted between two routines. The next one starts from there.
+- A mission that has nothing left to do finishes, even if a more urgent one is waiting.
+- The scopes that a mission begins and ends in can be shared with the missions before and after it.
+  One that it closes partway through is really exited, even if a suspended mission has it open.
+- A scope's settings are sent before its entry routine, and put back after its exit routine. Only
+  values that change are sent. If a scope names a setting twice, the last one counts.
+- Entry and exit routines are lists of actions, with points measured from (0, 0). They make no calls.
+- A routine can only call earlier ones, so there's no recursion. A machine's script is fixed.
+- A routine or request is refused if its offsets could pass 2,147,483,647 m. They're added up
+  without their signs, each along its longer axis.
+- An id that's out of range for the script is refused. One from another script that happens to be in
+  range isn't noticed.
