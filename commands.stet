@@ -45,11 +45,22 @@ internal fn Action.moved_by(self, offset: Point) -> Action {
 }
 
 pub fn Settings.apply(edit self, setting: Setting) {
+  claim self == (old self).changed_by(setting)
+
   match setting {
     :height(meters) => @height = meters
     :speed(speed) => @speed = speed
     :zoom(zoom) => @zoom = zoom
     :band(band) => @band = band
+  }
+}
+
+pub spec fn Settings.changed_by(self, setting: Setting) -> Settings {
+  match setting {
+    :height(height) => Settings { ..self, height }
+    :speed(speed) => Settings { ..self, speed }
+    :zoom(zoom) => Settings { ..self, zoom }
+    :band(band) => Settings { ..self, band }
   }
 }
 

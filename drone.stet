@@ -32,11 +32,19 @@ pub type Drone {
 
 // Returns a drone on the ground at (0, 0), with a full battery and its camera off.
 pub fn Drone.new(full_charge: u32, settings: Settings = Settings {}) -> Drone {
+  claim result.settings == settings and result.charge == full_charge
+
   Drone { full_charge, charge: full_charge, settings }
 }
 
 pub fn Drone.obey(edit self, command: Command) fails Fault {
   claim if fails { identical(self, old self) }
+
+  // A setting is never refused, and no action changes one.
+  claim match command {
+    :set(setting) => succeeds and @settings == (old @settings).changed_by(setting)
+    :act(_) => @settings == old @settings
+  }
 
   match command {
     :set(setting) => @settings.apply(setting)

@@ -4,6 +4,12 @@ fn drone_after(actions: [Action]) -> Drone {
   drone
 }
 
+test "a drone flies with the settings that it was made with" (settings: Settings) {
+  var drone = Drone.new(100, settings)
+  for action in [Action.take_off, :start_camera, :photograph(Point {})] { drone.obey(:act(action)) }
+  expect drone.photos == [Photo { place: Point {}, settings }]
+}
+
 test "a photo records its place and the settings" {
   place = Point { east: 30, north: -40 }
   var drone = drone_after([:take_off, :start_camera])
@@ -18,6 +24,15 @@ test "a battery can be flown until it's empty, and swapped on the ground" {
   expect drone_after([:take_off, :fly_to(edge)]).charge == 0
   expect drone_after([:take_off, :fly_to(edge), :land, :swap_battery]).charge == 100
   expect drone_after([:take_off, :fly_to(Point { east: 100, north: 1 })]) fails :battery_too_low
+}
+
+test "each leg is measured from where the last one ended, and rounded up" {
+  legs = [
+    Action.take_off,
+    :fly_to(Point { east: 3, north: 4 }),
+    :fly_to(Point { east: 2, north: 5 }),
+  ]
+  expect drone_after(legs).charge == 100 - 5 - 2
 }
 
 test "the drone refuses what it can't do" {
@@ -36,4 +51,14 @@ test "a flight to anywhere arrives or is refused" (place: Point) {
   }
 
   expect drone.place == place
+}
+
+test "each fault has its own words" {
+  expect Fault.all.map(fault => "{fault}") == [
+    "the drone is in the air",
+    "the drone is on the ground",
+    "the camera is on",
+    "the camera is off",
+    "the battery is too low to fly that far",
+  ]
 }

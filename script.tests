@@ -44,3 +44,6 @@ test "offsets may add up to the largest coordinate, and no further" {
   longest = Point { east: i32.min_value() }
   expect script.add_routine([:repeat(u32.max_value(), longest, photo)]) fails :too_far
 }
+
+expect "{Refusal.unknown_id}" == "the id isn't from this script"
+expect "{Refusal.too_far}" == "the offsets add up to more than 2147483647 m"
