@@ -71,14 +71,19 @@ pub fn World.fly(self) -> List<Event?> {
 fn random_scope(edit rng: Rng) -> Scope {
   Scope {
     name: "",
-    entry: List.filled_by(rng.below(4), _ => random_action(edit rng)),
-    exit: List.filled_by(rng.below(4), _ => random_action(edit rng)),
-    settings: List.filled_by(rng.below(4), _ => random_setting(edit rng)),
+    entry: List.filled_by(random_size(edit rng), _ => random_action(edit rng)),
+    exit: List.filled_by(random_size(edit rng), _ => random_action(edit rng)),
+    settings: List.filled_by(random_size(edit rng), _ => random_setting(edit rng)),
   }
 }
 
+// Most lists are short, so that a flight has many switches.
+fn random_size(edit rng: Rng) -> Size {
+  if rng.below(8) == 0 { rng.below(12) } else { rng.below(4) }
+}
+
 fn random_steps(edit rng: Rng, scopes: [ScopeId], routines: [RoutineId]) -> List<Step> {
-  List.filled_by(rng.below(4), _ => random_step(edit rng, scopes, routines))
+  List.filled_by(random_size(edit rng), _ => random_step(edit rng, scopes, routines))
 }
 
 fn random_step(edit rng: Rng, scopes: [ScopeId], routines: [RoutineId]) -> Step {
@@ -87,13 +92,16 @@ fn random_step(edit rng: Rng, scopes: [ScopeId], routines: [RoutineId]) -> Step 
     0 => :act(random_action(edit rng))
     1 => :call(routine)
     2 => :repeat(u32(rng.below(4)), random_point(edit rng), routine)
-    else => :inside(List.filled_by(rng.below(4), _ => scopes[rng.below(scopes.size)]), routine)
+    else =>
+      :inside(List.filled_by(random_size(edit rng), _ => scopes[rng.below(scopes.size)]), routine)
   }
 }
 
+const actions_in_place = [Action.take_off, :land, :start_camera, :stop_camera, :swap_battery]
+
 fn random_action(edit rng: Rng) -> Action {
   match rng.below(3) {
-    0 => :swap_battery
+    0 => actions_in_place[rng.below(actions_in_place.size)]
     1 => :fly_to(random_point(edit rng))
     else => :photograph(random_point(edit rng))
   }

@@ -1,0 +1,57 @@
+// Scripts that are longer and deeper than any random one.
+import missions { Action, Command, Machine, Point, Scope, Script, Step }
+
+// Too many for a 16-bit counter.
+const many = 70_000
+
+fn legs(north: i32) -> List<Action> {
+  List.filled_by(many, east => Action.fly_to(Point { east: i32(east), north }))
+}
+
+fn remaining_commands(edit machine: Machine) -> List<Command> {
+  var commands = List<Command>()
+  while machine.next_command() is some(command) { commands.push(command) }
+  commands
+}
+
+test "long routines are sent whole, although an urgent mission is waiting" {
+  var script = Script.new()
+  scope = script.add_scope(Scope { name: "", entry: legs(1), exit: legs(2) })
+  body = script.add_routine(legs(3).map(leg => Step.act(leg)))
+  survey = script.add_mission("", [:inside([scope], body)])
+  recharge = script.add_mission("", [:act(:swap_battery)])
+
+  var machine = Machine.new(script)
+  machine.request(survey)
+  expect machine.next_command() == :act(legs(1)[0])
+  machine.request(recharge, urgency: 1)
+  expected = legs(1)[1..] + legs(2) + [:swap_battery] + legs(1) + legs(3) + legs(2)
+  expect remaining_commands(edit machine) == expected.map(action => Command.act(action))
+}
+
+test "a scope that's opened inside itself many times runs its routines once" {
+  var script = Script.new()
+  flight = script.add_scope(Scope { name: "", entry: [:take_off], exit: [:land] })
+  nothing = script.add_routine([])
+  hop = script.add_mission("", [:inside(List.filled(many, flight), nothing)])
+
+  var machine = Machine.new(script)
+  machine.request(hop)
+  expect remaining_commands(edit machine) == [:act(:take_off), :act(:land)]
+}
+
+test "many suspended runs of one mission each go on where they stopped" {
+  var script = Script.new()
+  leg = script.add_routine([:act(:fly_to(Point {}))])
+  row = script.add_mission("", [:repeat(3, Point { north: 1 }, leg)])
+
+  var machine = Machine.new(script)
+  for urgency in 0..many {
+    east = i32(urgency)
+    machine.request(row, urgency, Point { east })
+    expect machine.next_command() == :act(:fly_to(Point { east }))
+    expect machine.next_command() == :act(:fly_to(Point { east, north: 1 }))
+  }
+
+  expect remaining_commands(edit machine) == legs(2).reversed().map(action => Command.act(action))
+}
