@@ -1,0 +1,81 @@
+// The check on offsets, near the largest coordinate, where a slip in it would panic in flight.
+import missions { Machine, Point, Scope, Script, Step }
+import ./worlds { World }
+
+const largest = 2_147_483_647
+
+table Heading | east: Int | north: Int {
+  eastward    | 1         | 0
+  westward    | -1        | 0
+  northward   | 0         | 1
+  southward   | 0         | -1
+}
+
+fn Heading.at(self, meters: Int) -> Point {
+  Point { east: i32(@east * meters), north: i32(@north * meters) }
+}
+
+test "every kind of step counts toward the limit, wherever it is and whichever way it goes" {
+  heading = each(Heading.all)
+  var script = Script.new()
+  scope = script.add_scope(Scope { name: "" })
+  far = script.add_routine([:act(:photograph(heading.at(10)))])
+  near = script.add_routine([:act(:photograph(heading.at(4)))])
+  step: Step = each(
+    :act(:fly_to(heading.at(10))),
+    :act(:photograph(heading.at(10))),
+    :call(far),
+    :inside([scope], far),
+    :repeat(1, heading.at(99), far),
+    :repeat(3, heading.at(3), near),
+  )
+
+  var steps: List<Step> = [:act(:take_off), :act(:land)]
+  steps.insert(each(0..=2), step)
+  mission = script.add_mission("", steps)
+
+  var machine = Machine.new(script), places = List<Point>()
+  expect machine.request(mission, origin: heading.at(largest - 9)) fails :too_far
+  machine.request(mission, origin: heading.at(largest - 10))
+  while machine.next_command() is some(command) {
+    if command is :act(:fly_to(place) | :photograph(place)) { places.push(place) }
+  }
+
+  expect places.last() == heading.at(largest)
+}
+
+fn longer_axis(point: Point) -> Int { max(Int(point.east).abs(), Int(point.north).abs()) }
+
+// The rule in NOTES.md, worked out from the steps.
+fn reach(world: World, steps: [Step]) -> Int {
+  reaches = steps.map(step => match step {
+    :act(:fly_to(point) | :photograph(point)) => longer_axis(point)
+    :act(_) => 0
+    :call(routine) | :inside(_, routine) => reach(world, world.routines[Int(routine)])
+    :repeat(times, shift, routine) =>
+      reach(world, world.routines[Int(routine)]) + longer_axis(shift) * max(Int(times) - 1, 0)
+  })
+
+  reaches.max() else 0
+}
+
+test "random missions fly from the furthest origin that the rule allows, and no further" (
+  seed: u32,
+  heading: Heading,
+) {
+  var world = World.new(u64(seed))
+  var machine = Machine.new(world.script)
+  room = world.missions.map(steps => largest - reach(world, steps))
+  for edit requests in world.schedule {
+    for edit request in requests {
+      meters = room[Int(request.mission)]
+      request.origin = heading.at(meters)
+      if meters < largest {
+        expect machine.request(request.mission, origin: heading.at(meters + 1)) fails :too_far
+      }
+    }
+  }
+
+  expect world.fly().count(event => event is some(:finished(_)))
+    == world.schedule.sum(requests => requests.size)
+}
