@@ -1,9 +1,18 @@
-// Times the machine, and exits with 1 if a switch gets slower under many shared scopes.
+// Times the machine, and exits with 1 if a switch pays for more than the scopes that differ.
 import missions { Machine, MissionId, Point, RoutineId, Scope, ScopeId, Script }
 
-// A switch that visited a million shared scopes would be thousands of times slower, so this can
-// leave plenty of room for a noisy computer.
+// A switch that visited every shared scope or other mission would be hundreds of times slower, so
+// this can leave plenty of room for a noisy computer.
 const allowed_slowdown = 10.0
+
+// The scopes of the two missions that switch, and the less urgent runs that take no part.
+data Load { shared: Size = 1, own: Size = 1, queued: Size = 0, suspended: Size = 0 }
+
+Load is Shown {
+  fn text(self) -> Text {
+    "{@shared} shared scopes, {@own} more in each mission, {@queued} queued, {@suspended} suspended"
+  }
+}
 
 // Each scope is opened by a call that has more to do afterward, so the stack is as deep as the
 // scopes.
@@ -38,23 +47,32 @@ fn interrupt_and_resume(edit machine: Machine, interruption: MissionId) {
 }
 
 // Prints and returns the best time for an interruption and the resumption after it, in nanoseconds.
-fn time_switch(shared_count: Size, own_count: Size) -> F64 {
+fn time_switch(load: Load) -> F64 {
   var script = Script.new()
-  shared = add_scopes(edit script, shared_count, 20)
-  high = add_scopes(edit script, own_count, 40)
-  low = add_scopes(edit script, own_count, 5)
+  shared = add_scopes(edit script, load.shared, 20)
+  high = add_scopes(edit script, load.own, 40)
+  low = add_scopes(edit script, load.own, 5)
   photo = script.add_routine([:act(:photograph(Point {}))])
   deep_photo = nest(edit script, shared + high, photo)
   survey = script.add_mission("survey", [:call(deep_photo)])
   look = script.add_mission("look", [:inside(shared + low, photo)])
 
   var machine = Machine.new(script), best = F64.infinity()
+  for urgency in -load.suspended..0 {
+    machine.request(survey, urgency)
+    run_until_mission_has_control(edit machine)
+  }
+
+  for _ in 0..load.queued { machine.request(look, urgency: -1) }
   machine.request(survey)
   run_until_mission_has_control(edit machine)
-  for _ in 0..5 {
+
+  // Rounds are short, so that some of them run undisturbed on a busy computer.
+  deadline = Clock.monotonic() + 200ms
+  while Clock.monotonic() < deadline or not best.is_finite() {
     start = Clock.monotonic()
     var count = 0
-    while Clock.monotonic() - start < 20ms or count == 0 {
+    while Clock.monotonic() - start < 1ms or count == 0 {
       for _ in 0..100 { interrupt_and_resume(edit machine, look) }
       count += 100
     }
@@ -63,9 +81,7 @@ fn time_switch(shared_count: Size, own_count: Size) -> F64 {
   }
 
   while machine.next() is not none {}
-  Console.print(
-    "{shared_count} shared scopes, {own_count} more in each mission: {best.to_fixed(0)} ns there and back"
-  )
+  Console.print("{load}: {best.to_fixed(0)} ns there and back")
   best
 }
 
@@ -94,11 +110,22 @@ fn nanoseconds_since(start: MonotonicTime) -> F64 {
 fn main() -> u8 {
   time_survey(0)
   time_survey(2)
-  _ = time_switch(1, 1000)
-  shallow = time_switch(1, 1)
-  deep = time_switch(1_000_000, 1)
-  if deep <= shallow * allowed_slowdown { return 0 }
 
-  Log.line("a switch is paying for the scopes that it shares")
-  1
+  smallest = time_switch(Load {})
+  loads = [
+    Load { shared: 1_000_000 },
+    Load { own: 1000 },
+    Load { own: 20_000 },
+    Load { queued: 100_000 },
+    Load { suspended: 100_000 },
+  ]
+
+  for load in loads {
+    if time_switch(load) > smallest * F64(load.own) * allowed_slowdown {
+      Log.line("a switch is paying for more than the scopes that differ, with {load}")
+      return 1
+    }
+  }
+
+  0
 }

@@ -1,5 +1,5 @@
 #!/bin/sh
-# Fails if a switch gets slower under a million shared scopes and saved frames.
+# Fails if a switch pays for shared scopes, saved frames or other missions.
 set -e
 
 stet build bench/main.stet -o tmp/bench
