@@ -32,6 +32,10 @@ internal type CallStack {
 // Makes the calls and opens the scopes that each mission begins with, once and ahead of time, so
 // that starting a mission needn't pass through the scopes that it shares with another.
 internal fn CallStack.new(script: Script, edit tree: ScopeTree) -> CallStack {
+  proved require tree.agrees_with(script)
+
+  claim tree.agrees_with(script)
+
   var stack = CallStack {}
   for mission in script.missions {
     var top = Frame { address: mission.routine.address }
@@ -61,6 +65,10 @@ internal fn CallStack.step(
   script: Script,
   edit tree: ScopeTree,
 ) -> Action? {
+  proved require tree.agrees_with(script)
+
+  claim tree.agrees_with(script) and tree.extends(old tree)
+
   match script.code[top.address] {
     :act(action) => {
       top.address += 1

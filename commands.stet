@@ -64,6 +64,11 @@ pub spec fn Settings.changed_by(self, setting: Setting) -> Settings {
   }
 }
 
+pub spec fn Settings.overridden_by(self, overrides: [Setting]) -> Settings {
+  last = overrides.last() else return self
+  @overridden_by(overrides[..overrides.size - 1]).changed_by(last)
+}
+
 // Returns the next setting to send to a drone that has these settings and should have `wanted`.
 internal fn Settings.next_change(self, wanted: Settings) -> Setting? {
   claim (result is none) == (self == wanted)

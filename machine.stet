@@ -31,6 +31,7 @@ pub type Machine {
   exits_left: u32 = 0,
   entries_left: List<NodeId> = [],
 }
+  claim @tree.agrees_with(@script)
 
 pub fn Machine.new(take script: Script) -> Machine {
   var tree = ScopeTree.new(script.defaults)

@@ -2,7 +2,7 @@
 // so a node's id stands for a whole stack of open scopes, and two stacks compare in one step.
 
 import ./commands { Setting, Settings }
-import ./script { ScopeId }
+import ./script { ScopeId, Script }
 
 internal type NodeId = index of ScopeTree.nodes
 
@@ -12,15 +12,45 @@ internal const root = NodeId(0)
 // `settings` are all those in force here, so leaving a scope needs no record of what to undo.
 internal data Node { parent: NodeId, depth: u32, scope: ScopeId, settings: Settings }
 
-internal type ScopeTree { nodes: List<Node>, children: Map<(NodeId, ScopeId), NodeId> }
+internal type ScopeTree {
+  internal readonly nodes: List<Node>,
+  children: Map<(NodeId, ScopeId), NodeId>,
+  // The scopes that are open at each node, outermost first.
+  paths: ProofOnly<List<List<ScopeId>>>,
+}
   claim @nodes.size > 0 and @nodes[0].depth == 0
   claim every i in 1..@nodes.size {
     Int(@nodes[i].parent) < i and Int(@nodes[i].depth) == Int(@nodes[@nodes[i].parent].depth) + 1
   }
+  claim @paths.size == @nodes.size
+  claim every i in 0..@nodes.size { @paths[i].size == @nodes[i].depth }
+  claim every i in 1..@nodes.size {
+    @paths[i] == @paths[Int(@nodes[i].parent)] + [@nodes[i].scope]
+  }
+  // The map has every node but the root, and nothing else.
+  claim every i in 1..@nodes.size {
+    @children.get((@nodes[i].parent, @nodes[i].scope)) is some(child) and Int(child) == i
+  }
+  claim every key, child in @children {
+    0 < Int(child) < @nodes.size and key == (@nodes[child].parent, @nodes[child].scope)
+  }
+
+internal spec fn ScopeTree.has(self, id: NodeId) -> Bool { Int(id) < @nodes.size }
+
+internal spec fn ScopeTree.path(self, id: NodeId) -> [ScopeId] { @paths.get(Int(id)) else [] }
+
+// Whether each node has the settings that the script gives its scopes.
+internal spec fn ScopeTree.agrees_with(self, script: Script) -> Bool {
+  every i in 0..@nodes.size { @nodes[i].settings == script.settings_in(@paths[i]) }
+}
+
+internal spec fn ScopeTree.extends(self, earlier: ScopeTree) -> Bool {
+  earlier.nodes.is_prefix_of(@nodes) and earlier.paths.is_prefix_of(@paths)
+}
 
 internal fn ScopeTree.new(defaults: Settings) -> ScopeTree {
   outside = Node { parent: root, depth: 0, scope: ScopeId(0), settings: defaults }
-  ScopeTree { nodes: [outside], children: Map() }
+  ScopeTree { nodes: [outside], children: Map(), paths: proof_only([[]]) }
 }
 
 internal fn ScopeTree.node(self, id: NodeId) -> Node { @nodes[id] }
@@ -32,13 +62,30 @@ internal fn ScopeTree.child(
   scope: ScopeId,
   overrides: [Setting],
 ) -> NodeId {
+  require Int(parent) < @nodes.size
+
+  claim @extends(old self) and @has(result) and result != root
+  claim @nodes[result].parent == parent and @nodes[result].scope == scope
+  claim if (old self).has(result) {
+    identical(self, old self)
+  } else {
+    @nodes.size == old @nodes.size + 1
+      and @nodes[result].settings == @nodes[parent].settings.overridden_by(overrides)
+  }
+
   if @children.get((parent, scope)) is some(known) { return known }
 
   var settings = parent.settings
-  for setting in overrides { settings.apply(setting) }
+  for done, setting in overrides {
+    invariant settings == @nodes[parent].settings.overridden_by(overrides[..done])
+
+    settings.apply(setting)
+  }
+
   child = NodeId(@nodes.size)
   @nodes.push(Node { parent, depth: parent.depth + 1, scope, settings })
   @children[(parent, scope)] = child
+  @paths = proof_only(@paths + [@paths[Int(parent)] + [scope]])
   child
 }
 
@@ -90,7 +137,7 @@ internal fn ScopeTree.shared_ancestor(
 }
 
 // Whether `outer` is `inner` or one of its ancestors.
-spec fn ScopeTree.is_within(self, inner: NodeId, outer: NodeId) -> Bool {
+internal spec fn ScopeTree.is_within(self, inner: NodeId, outer: NodeId) -> Bool {
   claim if result { Int(outer) <= Int(inner) < @nodes.size }
   claim if result and inner != outer { @nodes[outer].depth < @nodes[inner].depth }
   decreases Int(inner)
@@ -116,4 +163,31 @@ spec fn ScopeTree.is_climb(self, start: NodeId, path: [NodeId], end: NodeId) -> 
 
 spec fn ScopeTree.levels_below(self, outer: NodeId, inner: NodeId) -> Int {
   Int(@nodes[inner].depth) - Int(@nodes[outer].depth)
+}
+
+// There's one node for each nesting, which is what lets two missions share their scopes.
+internal proof fn one_node_for_each_path(tree: ScopeTree, a: NodeId, b: NodeId) {
+  require tree.has(a), tree.has(b), tree.path(a) == tree.path(b)
+  claim a == b
+  decreases Int(a)
+
+  if a != root and b != root {
+    prove tree.path(tree.nodes[a].parent) == tree.path(a)[..tree.path(a).size - 1]
+    prove tree.path(tree.nodes[b].parent) == tree.path(b)[..tree.path(b).size - 1]
+    one_node_for_each_path(tree, tree.nodes[a].parent, tree.nodes[b].parent)
+    prove tree.path(a).last() == tree.nodes[a].scope
+    prove tree.path(b).last() == tree.nodes[b].scope
+  }
+}
+
+internal proof fn ancestors_are_prefixes(tree: ScopeTree, inner: NodeId, outer: NodeId) {
+  require tree.has(inner), tree.has(outer)
+  claim tree.is_within(inner, outer) == tree.path(outer).is_prefix_of(tree.path(inner))
+  decreases Int(inner)
+
+  if tree.path(inner) == tree.path(outer) {
+    one_node_for_each_path(tree, inner, outer)
+  } else if inner != root {
+    ancestors_are_prefixes(tree, tree.nodes[inner].parent, outer)
+  }
 }

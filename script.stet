@@ -65,6 +65,14 @@ pub type Script {
 // `defaults` are the settings outside every scope, which the drone has to start with.
 pub fn Script.new(defaults: Settings = Settings {}) -> Script { Script { defaults } }
 
+// The settings in force when these scopes are open, of which the first is the outermost.
+pub spec fn Script.settings_in(self, open: [ScopeId]) -> Settings {
+  innermost = open.last() else return @defaults
+  outer = @settings_in(open[..open.size - 1])
+  scope = @scopes.get(Int(innermost)) else return outer
+  outer.overridden_by(scope.settings)
+}
+
 pub fn Script.add_scope(edit self, take scope: Scope) -> ScopeId {
   @scopes.push(scope)
   ScopeId(@scopes.size - 1)
