@@ -28,6 +28,17 @@ pub type Action =
 
 pub type Command = act(Action) | set(Setting)
 
+// The distance from (0, 0) along the longer axis.
+internal spec fn Point.extent(self) -> Int {
+  claim result >= 0
+
+  max(max(Int(@east), -Int(@east)), max(Int(@north), -Int(@north)))
+}
+
+internal spec fn Action.extent(self) -> Int {
+  if self is :fly_to(point) | :photograph(point) { point.extent() } else { 0 }
+}
+
 internal fn Point.plus(self, other: Point) -> Point {
   Point { east: @east + other.east, north: @north + other.north }
 }

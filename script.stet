@@ -50,16 +50,61 @@ internal data Call { address: u32, times: u32 = 1, shift: Point = Point {} }
 internal data Routine { address: u32, reach: Reach }
 internal data Mission { name: Text, routine: Routine }
 
-const max_reach = Int(i32.max_value())
+internal const max_reach = Int(i32.max_value())
 
 internal type Reach = Int where 0 <= it <= max_reach
 
 pub type Script {
   pub readonly defaults: Settings,
-  internal scopes: List<Scope> = [],
-  internal missions: List<Mission> = [],
-  internal code: List<Instruction> = [],
+  internal readonly scopes: List<Scope> = [],
+  internal readonly missions: List<Mission> = [],
+  internal readonly code: List<Instruction> = [],
   routines: List<Routine> = [],
+  // For each instruction, the reach of the routine that it's in.
+  internal readonly reaches: ProofOnly<List<Reach>> = proof_only([]),
+}
+  claim @reaches.size == @code.size
+  claim every at, instruction in @code { @is_safe(instruction, @reaches[at]) }
+  claim every at, instruction in @code {
+    instruction is :end or @reaches.get(at + 1) == @reaches[at]
+  }
+  claim every routine in @routines { @reaches.get(routine.address) == routine.reach }
+  claim every mission in @missions {
+    @reaches.get(mission.routine.address) == mission.routine.reach
+  }
+
+// Whether the instruction names only what's in the script, and visits no point beyond `reach`.
+internal spec fn Script.is_safe(self, instruction: Instruction, reach: Int) -> Bool {
+  match instruction {
+    :act(action) => action.extent() <= reach
+    :open(scope) => Int(scope) < @scopes.size
+    :call(call) => call.address < @reaches.size
+      and @reaches[call.address] + call.shift.extent() * max(call.times - 1, 0) <= reach
+    :end => true
+  }
+}
+
+spec fn Script.knows(self, step: Step) -> Bool {
+  match step {
+    :act(_) => true
+    :call(routine) | :repeat(_, _, routine) => Int(routine) < @routines.size
+    :inside(scopes, routine) => Int(routine) < @routines.size
+      and every scope in scopes { Int(scope) < @scopes.size }
+  }
+}
+
+spec fn Script.extent_of(self, step: Step) -> Int {
+  require @knows(step)
+
+  match step {
+    :act(action) => action.extent()
+    :call(routine) | :inside(_, routine) => @routines[routine].reach
+    :repeat(times, shift, routine) => @routines[routine].reach + shift.extent() * max(times - 1, 0)
+  }
+}
+
+pub spec fn Script.accepts(self, steps: [Step]) -> Bool {
+  every step in steps { @knows(step) and @extent_of(step) <= max_reach }
 }
 
 // `defaults` are the settings outside every scope, which the drone has to start with.
@@ -79,12 +124,18 @@ pub fn Script.add_scope(edit self, take scope: Scope) -> ScopeId {
 }
 
 pub fn Script.add_routine(edit self, steps: [Step]) -> RoutineId fails Refusal {
+  claim succeeds == (old self).accepts(steps)
+  claim if fails { identical(self, old self) }
+
   routine = @compile(steps)
   @routines.push(routine)
   RoutineId(@routines.size - 1)
 }
 
 pub fn Script.add_mission(edit self, name: Str, steps: [Step]) -> MissionId fails Refusal {
+  claim succeeds == (old self).accepts(steps)
+  claim if fails { identical(self, old self) }
+
   routine = @compile(steps)
   @missions.push(Mission { name, routine })
   MissionId(@missions.size - 1)
@@ -92,19 +143,35 @@ pub fn Script.add_mission(edit self, name: Str, steps: [Step]) -> MissionId fail
 
 // Calls that would do nothing are left out, so a mission is over as soon as its last real step is.
 fn Script.compile(edit self, steps: [Step]) -> Routine fails Refusal {
+  claim succeeds == (old self).accepts(steps)
+  claim if fails { identical(self, old self) }
+  claim if succeeds { @reaches.get(result.address) == result.reach }
+
   var reach: Reach = 0
-  for step in steps { reach = max(reach, @checked_reach(step)) }
+  for done, step in steps {
+    invariant every i in 0..done { @knows(steps[i]) and @extent_of(steps[i]) <= reach }
+
+    reach = max(reach, @checked_reach(step))
+  }
 
   var body = List<Instruction>()
   for step in steps {
+    invariant @routines == old @routines and @scopes.size == old @scopes.size
+    invariant every compiled in body { @is_safe(compiled, reach) }
+
     instruction = @compile_step(step)
     if not @does_nothing(instruction) { body.push(instruction) }
   }
 
-  Routine { address: @add_code(body), reach }
+  Routine { address: @add_code(body, reach), reach }
 }
 
 fn Script.compile_step(edit self, step: Step) -> Instruction {
+  proved require @knows(step)
+
+  claim @is_safe(result, (old self).extent_of(step))
+  claim (old @reaches).is_prefix_of(@reaches)
+
   match step {
     :act(action) => :act(action)
     :call(routine) => :call(Call { address: routine.address })
@@ -113,7 +180,7 @@ fn Script.compile_step(edit self, step: Step) -> Instruction {
       var wrapper = scopes.map(scope => Instruction.open(scope))
       call = Instruction.call(Call { address: routine.address })
       if not @does_nothing(call) { wrapper.push(call) }
-      :call(Call { address: @add_code(wrapper) })
+      :call(Call { address: @add_code(wrapper, routine.reach) })
     }
   }
 }
@@ -122,15 +189,23 @@ fn Script.does_nothing(self, instruction: Instruction) -> Bool {
   instruction is :call(call) and (call.times == 0 or @code[call.address] is :end)
 }
 
-fn Script.add_code(edit self, body: [Instruction]) -> u32 {
+fn Script.add_code(edit self, body: [Instruction], _reach: Reach) -> u32 {
+  proved require every instruction in body { @is_safe(instruction, _reach) }
+
+  claim @reaches.get(result) == _reach and (old @reaches).is_prefix_of(@reaches)
+
   address = u32(@code.size)
   @code.extend(body)
   @code.push(:end)
+  @reaches = proof_only(@reaches + range_list(0, body.size + 1).map(_ => _reach))
   address
 }
 
 // Checking ids and offsets here means that no mission can fail on one in flight.
 fn Script.checked_reach(self, step: Step) -> Reach fails Refusal {
+  claim succeeds == (@knows(step) and @extent_of(step) <= max_reach)
+  claim if succeeds { result == @extent_of(step) }
+
   match step {
     :act(:fly_to(point) | :photograph(point)) => extended_reach(0, point, 1)
     :act(:take_off | :land | :start_camera | :stop_camera | :swap_battery) => 0
@@ -149,6 +224,9 @@ fn Script.reach_of(self, routine: RoutineId) -> Reach fails Refusal {
 
 // The reach of a routine whose origin is moved by `shift`, `count` times.
 internal fn extended_reach(reach: Reach, shift: Point, count: u32) -> Reach fails Refusal {
+  spec total = reach + shift.extent() * count
+  claim if total <= max_reach { succeeds and result == total } else { fails :too_far }
+
   stride = max(Int(shift.east).abs(), Int(shift.north).abs())
   Reach.of(reach + stride * count) else fail :too_far
 }

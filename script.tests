@@ -32,7 +32,9 @@ test "an id that the script never gave is refused, and nothing is added" {
   )
 
   expect script.add_mission("lost", [:inside([], routine), step]) fails :unknown_id
-  expect script == before
+  expect script.code == before.code and script.missions == before.missions
+  expect script.routines == before.routines and script.scopes == before.scopes
+  expect script.defaults == before.defaults
 }
 
 test "offsets may add up to the largest coordinate, and no further" {
