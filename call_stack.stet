@@ -3,9 +3,11 @@
 // A frame links to its caller's, so the top frame is a whole continuation, and saving a stack of
 // any depth means keeping that one frame.
 
+part proofs/call_stack
+
 import ./commands { Action, Point }
 import ./scope_tree { NodeId, ScopeTree, root }
-import ./script { Call, MissionId, Script }
+import ./script { Call, MissionId, Script, max_reach }
 
 type FrameId = index of CallStack.frames
 
@@ -26,27 +28,36 @@ internal type Frame {
 internal type CallStack {
   frames: List<Frame> = [],
   permanent_frames: Size = 0,
-  starts: SideTable<MissionId, Frame> = SideTable.new(),
+  internal readonly starts: SideTable<MissionId, Frame> = SideTable.new(),
 }
+  claim @permanent_frames <= @frames.size
 
 // Makes the calls and opens the scopes that each mission begins with, once and ahead of time, so
 // that starting a mission needn't pass through the scopes that it shares with another.
 internal fn CallStack.new(script: Script, edit tree: ScopeTree) -> CallStack {
   proved require tree.agrees_with(script)
 
-  claim tree.agrees_with(script)
+  claim tree.agrees_with(script) and result.can_start_all(script, tree)
+  claim result.starts.items.size == script.missions.size
 
   var stack = CallStack {}
-  for mission in script.missions {
+  for done, mission in script.missions {
+    invariant stack.starts.items.size == done and stack.can_start_all(script, tree)
+
     var top = Frame { address: mission.routine.address }
     while script.code[top.address] is :open(_) | :call(_) {
+      invariant stack.starts.items.size == done and stack.can_start_all(script, tree)
+      invariant every reach: Int {
+        if reach >= mission.routine.reach { stack.can_run(top, reach, script, tree) }
+      }
+
       _ = stack.step(edit top, Point {}, script, edit tree)
     }
 
     stack.starts.push(top)
+    stack.permanent_frames = stack.frames.size
   }
 
-  stack.permanent_frames = stack.frames.size
   stack
 }
 
@@ -66,8 +77,21 @@ internal fn CallStack.step(
   edit tree: ScopeTree,
 ) -> Action? {
   proved require tree.agrees_with(script)
+  proved require @can_run(top, max_reach - origin.extent(), script, tree)
 
   claim tree.agrees_with(script) and tree.extends(old tree)
+  claim every reach: Int {
+    if (old self).can_run(old top, reach, script, old tree) { @can_run(top, reach, script, tree) }
+  }
+
+  // The mission opens one scope, or stays where it is, or returns out of some.
+  claim tree.is_child(top.node, old top.node) or tree.is_inside(old top.node, top.node)
+
+  // It leaves alone the frames that missions start with, and those of the missions under it.
+  claim if (old self).can_start_all(script, old tree) { @can_start_all(script, tree) }
+  claim every other: Frame {
+    if (old self).is_above(old top, other) { @is_above(top, other) and @keeps(old self, other) }
+  }
 
   match script.code[top.address] {
     :act(action) => {

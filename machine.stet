@@ -1,10 +1,12 @@
 // Chooses the mission to fly, and switches the drone from one mission's scopes to another's.
 
+part proofs/machine
+
 import ./call_stack { CallStack, Frame }
 import ./commands { Command, Point, Settings }
 import ./events { Event, Run }
 import ./scope_tree { NodeId, ScopeTree, root }
-import ./script { MissionId, Refusal, Script, extended_reach }
+import ./script { MissionId, Refusal, Script, extended_reach, max_reach }
 import ./winder { Winder }
 
 // A run that hasn't finished.
@@ -32,6 +34,17 @@ pub type Machine {
   entries_left: List<NodeId> = [],
 }
   claim @tree.agrees_with(@script)
+  claim @stack.starts.items.size == @script.missions.size and @stack.can_start_all(@script, @tree)
+  claim is_heap(@waiting.items(), goes_before)
+  claim every job in @waiting.items() { @can_run(job) and @waiting.items().count_of(job) == 1 }
+  claim if @current is some(job) { @can_run(job) }
+  // The jobs share one list of frames, so a more urgent job's have to be above a less urgent one's.
+  claim every a in @waiting.items() {
+    every b in @waiting.items() { a == b or @are_apart(a, b) }
+  }
+  claim if @current is some(job) {
+    every other in @waiting.items() { @are_apart(job, other) }
+  }
 
 pub fn Machine.new(take script: Script) -> Machine {
   var tree = ScopeTree.new(script.defaults)
@@ -149,8 +162,20 @@ fn Machine.continue_switch(edit self) -> Event? {
 }
 
 fn Machine.continue_mission(edit self) -> Event? {
+  proved require not @should_suspend()
+
   edit job = @current else panic("a running machine has a job")
   while job.top.node == @winder.node {
+    invariant @tree.agrees_with(@script) and @stack.can_start_all(@script, @tree)
+    invariant @can_run(job)
+    invariant every other in @waiting.items() { @can_run(other) and @are_apart(job, other) }
+    invariant every a in @waiting.items() {
+      every b in @waiting.items() { a == b or @are_apart(a, b) }
+    }
+
+    invariant job.top.is_finished(@script)
+      or every other in @waiting.items() { goes_before(job, other) }
+
     if job.top.is_finished(@script) { return @finish() }
     if @stack.step(edit job.top, job.origin, @script, edit @tree) is some(action) {
       return :command(:act(action))

@@ -39,6 +39,14 @@ internal spec fn ScopeTree.has(self, id: NodeId) -> Bool { Int(id) < @nodes.size
 
 internal spec fn ScopeTree.path(self, id: NodeId) -> [ScopeId] { @paths.get(Int(id)) else [] }
 
+internal spec fn ScopeTree.is_child(self, child: NodeId, parent: NodeId) -> Bool {
+  @has(child) and child != root and @nodes[child].parent == parent
+}
+
+internal spec fn ScopeTree.is_inside(self, inner: NodeId, outer: NodeId) -> Bool {
+  @has(inner) and @has(outer) and @path(outer).is_prefix_of(@path(inner))
+}
+
 // Whether each node has the settings that the script gives its scopes.
 internal spec fn ScopeTree.agrees_with(self, script: Script) -> Bool {
   every i in 0..@nodes.size { @nodes[i].settings == script.settings_in(@paths[i]) }
