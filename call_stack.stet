@@ -6,7 +6,7 @@
 part proofs/call_stack
 
 import ./commands { Action, Point }
-import ./scope_tree { NodeId, ScopeTree, root }
+import ./scope_tree { NodeId, ScopeTree, next_id, root }
 import ./script { Call, MissionId, Script, max_reach }
 
 type FrameId = index of CallStack.frames
@@ -78,7 +78,9 @@ internal fn CallStack.step(
 ) -> Action? {
   proved require tree.agrees_with(script)
   proved require @can_run(top, max_reach - origin.extent(), script, tree)
+  proved require not top.is_finished(script)
 
+  claim never panics except [next_id]
   claim tree.agrees_with(script) and tree.extends(old tree)
   claim every reach: Int {
     if (old self).can_run(old top, reach, script, old tree) { @can_run(top, reach, script, tree) }
@@ -93,6 +95,8 @@ internal fn CallStack.step(
     if (old self).is_above(old top, other) { @is_above(top, other) and @keeps(old self, other) }
   }
 
+  prove top.fits(max_reach - origin.extent(), script)
+  prove script.is_safe(script.code[top.address], script.reaches[top.address])
   match script.code[top.address] {
     :act(action) => {
       top.address += 1
@@ -125,8 +129,9 @@ fn CallStack.call(edit self, edit top: Frame, call: Call, script: Script) {
   // A routine's last call pushes no frame. This is more than a saving: with no frame to return to,
   // a mission finishes without closing its last scopes.
   if script.code[top.address] is not :end {
+    caller = FrameId(next_id(@frames.size))
     @frames.push(top)
-    top.caller = FrameId(@frames.size - 1)
+    top.caller = caller
   }
 
   top.address = call.address

@@ -5,7 +5,7 @@ part proofs/machine
 import ./call_stack { CallStack, Frame }
 import ./commands { Command, Point, Settings }
 import ./events { Event, Run }
-import ./scope_tree { NodeId, ScopeTree, root }
+import ./scope_tree { NodeId, ScopeTree, next_id, one_deeper_is_child, parent_is_inside, root }
 import ./script { MissionId, Refusal, Script, extended_reach, max_reach }
 import ./winder { Winder }
 
@@ -35,6 +35,9 @@ pub type Machine {
 }
   claim @tree.agrees_with(@script)
   claim @stack.starts.items.size == @script.missions.size and @stack.can_start_all(@script, @tree)
+  claim @winder.agrees_with(@script, @tree)
+  claim if @is_running { @is_in_mission() } else { @is_in_switch() }
+  claim every job in @waiting.items() { @tree.is_inside(job.destination(), job.top.node) }
   claim is_heap(@waiting.items(), goes_before)
   claim every job in @waiting.items() { @can_run(job) and @waiting.items().count_of(job) == 1 }
   claim if @current is some(job) { @can_run(job) }
@@ -78,6 +81,8 @@ fn goes_before(a: Job, b: Job) -> Bool {
 
 // Returns the next event, or none once every mission has finished and every scope has been exited.
 pub fn Machine.next(edit self) -> Event? {
+  claim never panics except [next_id]
+
   // However urgent a waiting job is, no mission moves while an entry or exit is under way.
   claim if (old @winder).is_crossing() {
     result is some(:command(_) | :entered(_) | :exited(_) | :nested(_) | :unnested(_))
@@ -131,6 +136,8 @@ fn Machine.should_suspend(self) -> Bool {
 }
 
 fn Machine.suspend(edit self) -> Event {
+  proved require @is_running, not @winder.is_crossing()
+
   edit job = @current else panic("a running machine has a job")
   job.suspended_in = @winder.node
   @is_running = false
@@ -139,6 +146,8 @@ fn Machine.suspend(edit self) -> Event {
 
 // Plans from wherever the drone is now, which may be partway through another switch.
 fn Machine.plan_switch(edit self) {
+  proved require not @is_running, not @winder.is_crossing(), @is_outranked()
+
   job = @waiting.pop(goes_before) else panic("a switch is for a waiting job")
   destination = job.suspended_in else job.top.node
   ancestor = @tree.shared_ancestor(@winder.node, destination, edit @entries_left)
@@ -147,10 +156,13 @@ fn Machine.plan_switch(edit self) {
 }
 
 fn Machine.continue_switch(edit self) -> Event? {
+  proved require not @is_running, not @winder.is_crossing()
+
   if @exits_left > 0 {
     @exits_left -= 1
     @winder.begin_exit(@tree)
   } else if @entries_left.pop() is some(node) {
+    proof one_deeper_is_child(@tree, node, @winder.node)
     @winder.begin_entry(node)
   } else {
     job = try @current
@@ -162,12 +174,16 @@ fn Machine.continue_switch(edit self) -> Event? {
 }
 
 fn Machine.continue_mission(edit self) -> Event? {
-  proved require not @should_suspend()
+  proved require @is_running, not @winder.is_crossing(), not @should_suspend()
+
+  claim never panics except [next_id]
 
   edit job = @current else panic("a running machine has a job")
   while job.top.node == @winder.node {
     invariant @tree.agrees_with(@script) and @stack.can_start_all(@script, @tree)
-    invariant @can_run(job)
+    invariant @can_run(job) and @tree.extends(old @tree) and @winder.agrees_with(@script, @tree)
+    invariant @tree.is_child(job.top.node, @winder.node)
+      or @tree.is_inside(@winder.node, job.top.node)
     invariant every other in @waiting.items() { @can_run(other) and @are_apart(job, other) }
     invariant every a in @waiting.items() {
       every b in @waiting.items() { a == b or @are_apart(a, b) }
@@ -182,10 +198,13 @@ fn Machine.continue_mission(edit self) -> Event? {
     }
   }
 
+  prove @tree.has(job.top.node) and @tree.has(@winder.node)
+
   // The mission has either opened one scope, or returned out of some.
   if @tree.node(job.top.node).depth > @tree.node(@winder.node).depth {
     @winder.begin_entry(job.top.node)
   } else {
+    proof parent_is_inside(@tree, @winder.node, job.top.node)
     @winder.begin_exit(@tree)
   }
 
@@ -194,6 +213,8 @@ fn Machine.continue_mission(edit self) -> Event? {
 
 // Plans to exit every scope, which a switch to another job replaces.
 fn Machine.finish(edit self) -> Event {
+  proved require @is_running, not @winder.is_crossing()
+
   job = @current.take() else panic("a running machine has a job")
   @is_running = false
   @exits_left = @tree.node(@winder.node).depth

@@ -1,6 +1,8 @@
 // Every nesting of scopes that a mission has reached, as a tree. There's one node for each nesting,
 // so a node's id stands for a whole stack of open scopes, and two stacks compare in one step.
 
+part proofs/scope_tree
+
 import ./commands { Setting, Settings }
 import ./script { ScopeId, Script }
 
@@ -23,11 +25,12 @@ internal type ScopeTree {
     Int(@nodes[i].parent) < i and Int(@nodes[i].depth) == Int(@nodes[@nodes[i].parent].depth) + 1
   }
   claim @paths.size == @nodes.size
-  claim every i in 0..@nodes.size { @paths[i].size == @nodes[i].depth }
+  claim every i in 0..@nodes.size { @paths[i].size == @nodes[i].depth and @nodes[i].depth <= i }
   claim every i in 1..@nodes.size {
     @paths[i] == @paths[Int(@nodes[i].parent)] + [@nodes[i].scope]
   }
   // The map has every node but the root, and nothing else.
+  claim @children.size == @nodes.size - 1
   claim every i in 1..@nodes.size {
     @children.get((@nodes[i].parent, @nodes[i].scope)) is some(child) and Int(child) == i
   }
@@ -47,9 +50,10 @@ internal spec fn ScopeTree.is_inside(self, inner: NodeId, outer: NodeId) -> Bool
   @has(inner) and @has(outer) and @path(outer).is_prefix_of(@path(inner))
 }
 
-// Whether each node has the settings that the script gives its scopes.
+// Whether each node has the script's scopes, and the settings that the script gives them.
 internal spec fn ScopeTree.agrees_with(self, script: Script) -> Bool {
   every i in 0..@nodes.size { @nodes[i].settings == script.settings_in(@paths[i]) }
+    and every i in 1..@nodes.size { Int(@nodes[i].scope) < script.scopes.size }
 }
 
 internal spec fn ScopeTree.extends(self, earlier: ScopeTree) -> Bool {
@@ -72,6 +76,7 @@ internal fn ScopeTree.child(
 ) -> NodeId {
   require Int(parent) < @nodes.size
 
+  claim never panics except [next_id]
   claim @extends(old self) and @has(result) and result != root
   claim @nodes[result].parent == parent and @nodes[result].scope == scope
   claim if (old self).has(result) {
@@ -90,11 +95,17 @@ internal fn ScopeTree.child(
     settings.apply(setting)
   }
 
-  child = NodeId(@nodes.size)
+  child = NodeId(next_id(@nodes.size))
+  prove @nodes[parent].depth < u32.max_value()
   @nodes.push(Node { parent, depth: parent.depth + 1, scope, settings })
   @children[(parent, scope)] = child
   @paths = proof_only(@paths + [@paths[Int(parent)] + [scope]])
   child
+}
+
+// The id for an item that's added to a list of `count` nodes or frames.
+internal fn next_id(count: Size) -> u32 {
+  u32.of(count) else panic("a machine has room for 2^32 nodes, and as many frames")
 }
 
 // Returns the deepest node that both `from` and `to` are in, and replaces `descent` with the nodes
@@ -113,6 +124,7 @@ internal fn ScopeTree.shared_ancestor(
   }
 
   claim @is_climb(to, descent, result)
+  claim @is_route(from, @levels_below(result, from), descent, to)
 
   descent.clear()
   var leaving = from, entering = to
@@ -141,6 +153,7 @@ internal fn ScopeTree.shared_ancestor(
 
   // The search has visited each scope that differs once, and none that's shared.
   prove visits == @levels_below(leaving, from) + @levels_below(leaving, to)
+  proof route_through_ancestor(self, from, to, leaving, descent)
   leaving
 }
 
@@ -154,16 +167,8 @@ internal spec fn ScopeTree.is_within(self, inner: NodeId, outer: NodeId) -> Bool
   inner == outer or (inner != root and @is_within(@nodes[inner].parent, outer))
 }
 
-proof fn within_parent(tree: ScopeTree, inner: NodeId, outer: NodeId) {
-  require tree.is_within(inner, outer)
-  claim outer == root or tree.is_within(inner, tree.nodes[outer].parent)
-  decreases Int(inner)
-
-  if inner != outer { within_parent(tree, tree.nodes[inner].parent, outer) }
-}
-
 // Whether following parents from `start` passes through exactly `path`, and then arrives at `end`.
-spec fn ScopeTree.is_climb(self, start: NodeId, path: [NodeId], end: NodeId) -> Bool {
+internal spec fn ScopeTree.is_climb(self, start: NodeId, path: [NodeId], end: NodeId) -> Bool {
   (path.first() else end) == start and every i, id in path {
     0 < Int(id) < @nodes.size and @nodes[id].parent == (path.get(i + 1) else end)
   }
@@ -173,29 +178,21 @@ spec fn ScopeTree.levels_below(self, outer: NodeId, inner: NodeId) -> Int {
   Int(@nodes[inner].depth) - Int(@nodes[outer].depth)
 }
 
-// There's one node for each nesting, which is what lets two missions share their scopes.
-internal proof fn one_node_for_each_path(tree: ScopeTree, a: NodeId, b: NodeId) {
-  require tree.has(a), tree.has(b), tree.path(a) == tree.path(b)
-  claim a == b
-  decreases Int(a)
-
-  if a != root and b != root {
-    prove tree.path(tree.nodes[a].parent) == tree.path(a)[..tree.path(a).size - 1]
-    prove tree.path(tree.nodes[b].parent) == tree.path(b)[..tree.path(b).size - 1]
-    one_node_for_each_path(tree, tree.nodes[a].parent, tree.nodes[b].parent)
-    prove tree.path(a).last() == tree.nodes[a].scope
-    prove tree.path(b).last() == tree.nodes[b].scope
-  }
-}
-
-internal proof fn ancestors_are_prefixes(tree: ScopeTree, inner: NodeId, outer: NodeId) {
-  require tree.has(inner), tree.has(outer)
-  claim tree.is_within(inner, outer) == tree.path(outer).is_prefix_of(tree.path(inner))
-  decreases Int(inner)
-
-  if tree.path(inner) == tree.path(outer) {
-    one_node_for_each_path(tree, inner, outer)
-  } else if inner != root {
-    ancestors_are_prefixes(tree, tree.nodes[inner].parent, outer)
-  }
+// Whether the shortest way between two nodes is to exit `exits` scopes, and then enter `descent`
+// from its last node to its first.
+internal spec fn ScopeTree.is_route(
+  self,
+  from: NodeId,
+  exits: Int,
+  descent: [NodeId],
+  to: NodeId,
+) -> Bool {
+  here = @path(from)
+  there = @path(to)
+  shared = here.size - exits
+  0 <= exits <= here.size
+    and there.size == shared + descent.size
+    and every i in 0..shared { here[i] == there[i] }
+    and (exits == 0 or descent.size == 0 or here[shared] != there[shared])
+    and every i, id in descent { @is_inside(to, id) and @path(id).size == there.size - i }
 }

@@ -63,7 +63,7 @@ pub type Script {
   // For each instruction, the reach of the routine that it's in.
   internal readonly reaches: ProofOnly<List<Reach>> = proof_only([]),
 }
-  claim @reaches.size == @code.size
+  claim @reaches.size == @code.size and @code.size <= u32.max_value()
   claim every at, instruction in @code { @is_safe(instruction, @reaches[at]) }
   claim every at, instruction in @code {
     instruction is :end or @reaches.get(at + 1) == @reaches[at]
@@ -190,6 +190,7 @@ fn Script.does_nothing(self, instruction: Instruction) -> Bool {
 }
 
 fn Script.add_code(edit self, body: [Instruction], _reach: Reach) -> u32 {
+  require @code.size + body.size < u32.max_value()
   proved require every instruction in body { @is_safe(instruction, _reach) }
 
   claim @reaches.get(result) == _reach and (old @reaches).is_prefix_of(@reaches)

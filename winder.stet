@@ -18,6 +18,21 @@ internal type Winder {
   open_counts: SideTable<ScopeId, u32>,
 }
 
+internal spec fn Winder.agrees_with(self, script: Script, tree: ScopeTree) -> Bool {
+  if not tree.has(@node) or @open_counts.items.size != script.scopes.size { return false }
+  node = tree.nodes[@node]
+  counted = tree.path(if @is_crossing() { node.parent } else { @node })
+  (if @is_crossing() { @node != root } else { @settings == node.settings })
+    and every scope: ScopeId {
+      if Int(scope) < script.scopes.size { @open_counts[scope] == counted.count_of(scope) }
+    }
+}
+
+// Where the drone will be once any entry or exit that's under way has ended.
+internal spec fn Winder.target(self, tree: ScopeTree) -> NodeId {
+  if @crossing is :exiting and tree.has(@node) { tree.nodes[@node].parent } else { @node }
+}
+
 internal fn Winder.new(script: Script) -> Winder {
   Winder { settings: script.defaults, open_counts: SideTable.filled(script.scopes, 0) }
 }
@@ -34,6 +49,10 @@ internal fn Winder.begin_entry(edit self, child: NodeId) {
 
 internal fn Winder.begin_exit(edit self, tree: ScopeTree) {
   require not @is_crossing(), @node != root
+  proved require tree.has(@node),
+    @open_counts.get(tree.nodes[@node].scope) is some(count) and count > 0
+
+  claim never panics
 
   @open_counts[tree.node(@node).scope] -= 1
   @crossing = :exiting
@@ -42,6 +61,10 @@ internal fn Winder.begin_exit(edit self, tree: ScopeTree) {
 
 // Returns the next event of the entry or exit that's under way, or none if there isn't one.
 internal fn Winder.next(edit self, script: Script, tree: ScopeTree) -> Event? {
+  proved require tree.agrees_with(script), @agrees_with(script, tree)
+
+  claim never panics
+  claim @agrees_with(script, tree) and @target(tree) == (old self).target(tree)
   claim if (old self).is_crossing() and not @is_crossing() {
     @settings == tree.node(@node).settings
   }

@@ -15,7 +15,8 @@ internal spec fn CallStack.can_run(
 
 internal spec fn CallStack.can_start_all(self, script: Script, tree: ScopeTree) -> Bool {
   every at, start in @starts.items {
-    start.height() <= @permanent_frames
+    tree.has(start.node)
+      and start.height() <= @permanent_frames
       and script.missions.get(at) is some(mission)
       and every reach: Int {
         if reach >= mission.routine.reach { @can_run(start, reach, script, tree) }
@@ -55,6 +56,7 @@ spec fn is_runnable(
   script: Script,
   tree: ScopeTree,
 ) -> Bool {
+  claim if result { tree.has(top.node) }
   decreases top.height()
 
   if not top.fits(reach, script) or not tree.has(top.node) { return false }
