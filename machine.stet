@@ -5,8 +5,9 @@ part proofs/machine
 import ./call_stack { CallStack, Frame }
 import ./commands { Command, Point, Settings }
 import ./events { Event, Run }
+import ./observer { Observer, Plan, is_first }
 import ./scope_tree { NodeId, ScopeTree, next_id, one_deeper_is_child, parent_is_inside, root }
-import ./script { MissionId, Refusal, Script, extended_reach, max_reach }
+import ./script { MissionId, Refusal, ScopeId, Script, extended_reach, max_reach }
 import ./winder { Winder }
 
 // A run that hasn't finished.
@@ -50,6 +51,9 @@ pub type Machine {
   }
 
 pub fn Machine.new(take script: Script) -> Machine {
+  claim never panics except [next_id]
+  claim result.flies(script) and result.agrees_with(Observer { settings: script.defaults })
+
   var tree = ScopeTree.new(script.defaults)
   stack = CallStack.new(script, edit tree)
   Machine { winder: Winder.new(script), script, tree, stack }
@@ -65,6 +69,16 @@ pub fn Machine.request(
 ) -> ignorable Run fails Refusal {
   claim identical(self, Machine { ..old self, requests: @requests, waiting: @waiting })
   claim if fails { identical(self, old self) }
+  claim succeeds
+    == (@script.missions.get(Int(mission)) is some(known)
+      and known.routine.reach + origin.extent() <= max_reach)
+
+  claim every observer: Observer {
+    if succeeds and (old self).agrees_with(observer) {
+      @agrees_with(observer.after_request(result, urgency, @first_scopes(mission)))
+        and every other, _ in observer.unfinished { other.number < result.number }
+    }
+  }
 
   definition = @script.missions.get(Int(mission)) else fail :unknown_id
   _ = extended_reach(definition.routine.reach, origin, 1)
@@ -72,6 +86,10 @@ pub fn Machine.request(
   run = Run { mission, number: @requests }
   @requests += 1
   @waiting.push(Job { run, urgency, origin, top: @stack.start_of(mission) }, goes_before)
+  prove @has_job_for(run) and every other: Run {
+    if (old self).has_job_for(other) { @has_job_for(other) }
+  }
+
   run
 }
 
@@ -82,6 +100,7 @@ fn goes_before(a: Job, b: Job) -> Bool {
 // Returns the next event, or none once every mission has finished and every scope has been exited.
 pub fn Machine.next(edit self) -> Event? {
   claim never panics except [next_id]
+  claim @keeps_the_rules(old self, result)
 
   // However urgent a waiting job is, no mission moves while an entry or exit is under way.
   claim if (old @winder).is_crossing() {
@@ -89,7 +108,7 @@ pub fn Machine.next(edit self) -> Event? {
       and identical(self, Machine { ..old self, winder: @winder })
   }
 
-  if @winder.is_crossing() { return @winder.next(@script, @tree) }
+  if @winder.is_crossing() { return @continue_crossing() }
   if @is_running {
     return if @should_suspend() { @suspend() } else { @continue_mission() }
   }
@@ -125,6 +144,8 @@ pub fn Machine.describe(self, event: Event) -> Text {
 
 // Whether a waiting job should become the current one.
 fn Machine.is_outranked(self) -> Bool {
+  claim result == not @has_most_urgent()
+
   first = @waiting.peek() else return false
   job = @current else return true
   goes_before(first, job)
@@ -136,7 +157,9 @@ fn Machine.should_suspend(self) -> Bool {
 }
 
 fn Machine.suspend(edit self) -> Event {
-  proved require @is_running, not @winder.is_crossing()
+  proved require @is_running, not @winder.is_crossing(), @is_outranked()
+
+  claim @keeps_the_rules(old self, result)
 
   edit job = @current else panic("a running machine has a job")
   job.suspended_in = @winder.node
@@ -148,15 +171,49 @@ fn Machine.suspend(edit self) -> Event {
 fn Machine.plan_switch(edit self) {
   proved require not @is_running, not @winder.is_crossing(), @is_outranked()
 
+  claim @has_most_urgent()
+  claim every observer: Observer {
+    if (old self).agrees_with(observer) { @agrees_with(observer) }
+  }
+
   job = @waiting.pop(goes_before) else panic("a switch is for a waiting job")
+  prove (old @waiting).items().has(job)
+  prove every other in @waiting.items() { other != job and (old @waiting).items().has(other) }
+  prove every other in @waiting.items() { (old self).are_apart(job, other) }
+  prove every other in (old @waiting).items() { other == job or @waiting.items().has(other) }
   destination = job.suspended_in else job.top.node
   ancestor = @tree.shared_ancestor(@winder.node, destination, edit @entries_left)
   @exits_left = @tree.node(@winder.node).depth - @tree.node(ancestor).depth
   if replace(edit @current, job) is some(displaced) { @waiting.push(displaced, goes_before) }
+  prove every other in (old @waiting).items() { other == job or @waiting.items().has(other) }
+  prove if old @current is some(displaced) { @waiting.items().has(displaced) }
+  prove every other in @waiting.items() {
+    old @current == other or (other != job and (old @waiting).items().has(other))
+  }
+
+  prove every run: Run {
+    if (old self).has_job_for(run) { @has_job_for(run) }
+  }
+}
+
+fn Machine.continue_crossing(edit self) -> Event? {
+  proved require @winder.is_crossing()
+
+  claim every observer: Observer {
+    if (old self).has_told(observer) { observer.allows(result, @script) }
+  }
+
+  claim every observer: Observer {
+    if (old self).has_told(observer) { @agrees_with(observer.after(result)) }
+  }
+
+  @winder.next(@script, @tree)
 }
 
 fn Machine.continue_switch(edit self) -> Event? {
-  proved require not @is_running, not @winder.is_crossing()
+  proved require not @is_running, not @winder.is_crossing(), @has_most_urgent()
+
+  claim @keeps_the_rules(old self, result)
 
   if @exits_left > 0 {
     @exits_left -= 1
@@ -170,17 +227,28 @@ fn Machine.continue_switch(edit self) -> Event? {
     return if job.suspended_in is none { :started(job.run) } else { :resumed(job.run) }
   }
 
-  @winder.next(@script, @tree)
+  prove every observer: Observer {
+    if (old self).agrees_with(observer) { @has_told(observer) }
+  }
+
+  @continue_crossing()
 }
 
 fn Machine.continue_mission(edit self) -> Event? {
   proved require @is_running, not @winder.is_crossing(), not @should_suspend()
 
   claim never panics except [next_id]
+  claim @keeps_the_rules(old self, result)
 
   edit job = @current else panic("a running machine has a job")
   while job.top.node == @winder.node {
     invariant @tree.agrees_with(@script) and @stack.can_start_all(@script, @tree)
+    invariant old @current is some(was) and job == Job { ..was, top: job.top }
+    invariant every other in @waiting.items() { @plan_of(other) == (old self).plan_of(other) }
+    invariant every observer: Observer {
+      if (old self).agrees_with(observer) { @agrees_with(observer) }
+    }
+
     invariant @can_run(job) and @tree.extends(old @tree) and @winder.agrees_with(@script, @tree)
     invariant @tree.is_child(job.top.node, @winder.node)
       or @tree.is_inside(@winder.node, job.top.node)
@@ -208,12 +276,18 @@ fn Machine.continue_mission(edit self) -> Event? {
     @winder.begin_exit(@tree)
   }
 
-  @winder.next(@script, @tree)
+  prove every observer: Observer {
+    if (old self).agrees_with(observer) { @has_told(observer) }
+  }
+
+  @continue_crossing()
 }
 
 // Plans to exit every scope, which a switch to another job replaces.
 fn Machine.finish(edit self) -> Event {
   proved require @is_running, not @winder.is_crossing()
+
+  claim @keeps_the_rules(old self, result)
 
   job = @current.take() else panic("a running machine has a job")
   @is_running = false

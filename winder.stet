@@ -1,7 +1,8 @@
 // Tracks the scopes that the drone is in, and takes it into or out of one at a time.
 
-import ./commands { Settings }
+import ./commands { Action, Settings }
 import ./events { Event }
+import ./observer { Observer }
 import ./scope_tree { NodeId, ScopeTree, root }
 import ./script { ScopeId, Script }
 
@@ -28,9 +29,43 @@ internal spec fn Winder.agrees_with(self, script: Script, tree: ScopeTree) -> Bo
     }
 }
 
+// Whether the events so far could have left an observer like this.
+internal spec fn Winder.has_told(
+  self,
+  observer: Observer,
+  script: Script,
+  tree: ScopeTree,
+) -> Bool {
+  node = tree.nodes.get(Int(@node)) else return false
+  routine = @routine(script, tree)
+  sent = if @is_crossing() { @actions_sent } else { 0 }
+  observer.settings == @settings
+    and observer.open == tree.path(if @crossing is :entering { node.parent } else { @node })
+    and sent <= routine.size
+    and observer.has_sent(routine[..sent], tree.path(@node), script)
+    and (@crossing is not :exiting or sent == routine.size or @settings == node.settings)
+}
+
+// The routine that's under way, if any.
+spec fn Winder.routine(self, script: Script, tree: ScopeTree) -> [Action] {
+  node = tree.nodes.get(Int(@node)) else return []
+  scope = script.scopes.get(Int(node.scope)) else return []
+  if tree.path(node.parent).has(node.scope) { return [] }
+  match @crossing {
+    :settled => []
+    :entering => scope.entry
+    :exiting => scope.exit
+  }
+}
+
 // Where the drone will be once any entry or exit that's under way has ended.
 internal spec fn Winder.target(self, tree: ScopeTree) -> NodeId {
   if @crossing is :exiting and tree.has(@node) { tree.nodes[@node].parent } else { @node }
+}
+
+// Whether any entry or exit that's under way is one that the way to `destination` needs.
+internal spec fn Winder.heads_for(self, destination: NodeId, tree: ScopeTree) -> Bool {
+  not @is_crossing() or (@crossing is :entering) == tree.is_inside(destination, @node)
 }
 
 internal fn Winder.new(script: Script) -> Winder {
@@ -67,6 +102,21 @@ internal fn Winder.next(edit self, script: Script, tree: ScopeTree) -> Event? {
   claim @agrees_with(script, tree) and @target(tree) == (old self).target(tree)
   claim if (old self).is_crossing() and not @is_crossing() {
     @settings == tree.node(@node).settings
+  }
+
+  // An entry or exit only ends with the news of it.
+  claim match result {
+    none => not (old self).is_crossing()
+    some(:command(_)) => @crossing == old @crossing and @node == old @node
+    some(:entered(_) | :nested(_)) => old @crossing is :entering and not @is_crossing()
+    some(:exited(_) | :unnested(_)) => old @crossing is :exiting and not @is_crossing()
+    else => false
+  }
+
+  claim every observer: Observer {
+    if (old self).is_crossing() and (old self).has_told(observer, script, tree) {
+      observer.allows_of_scopes(result, script) and @has_told(observer.after(result), script, tree)
+    }
   }
 
   match @crossing {

@@ -29,8 +29,71 @@ spec fn Machine.is_in_mission(self) -> Bool {
 
 // What's left of the switch is the shortest way to the current job, or else out of every scope.
 spec fn Machine.is_in_switch(self) -> Bool {
-  from = @winder.target(@tree)
-  job = @current else return @tree.is_route(from, @exits_left, @entries_left, root)
-  @tree.is_route(from, @exits_left, @entries_left, job.destination())
-    and @tree.is_inside(job.destination(), job.top.node)
+  to = if @current is some(job) { job.destination() } else { root }
+  @tree.is_route(@winder.target(@tree), @exits_left, @entries_left, to)
+    and @winder.heads_for(to, @tree)
+    and if @current is some(job) { @tree.is_inside(to, job.top.node) }
+}
+
+internal spec fn Machine.flies(self, script: Script) -> Bool { identical(@script, script) }
+
+// Whether the events so far could have left an observer like this.
+internal spec fn Machine.agrees_with(self, observer: Observer) -> Bool {
+  @has_told(observer)
+    and (@is_running or @winder.is_crossing() == (observer.unfinished_at_first_command is not none))
+}
+
+// The part of that which also holds when an entry or exit has begun, and has sent nothing yet.
+spec fn Machine.has_told(self, observer: Observer) -> Bool {
+  @winder.has_told(observer, @script, @tree)
+    and @has_jobs_for(observer.unfinished)
+    and if @is_running {
+      @current is some(job) and observer.running == job.run
+    } else {
+      observer.running is none
+        and if @winder.is_crossing() { @heads_for_first_of(observer.candidates()) }
+    }
+}
+
+spec fn Machine.has_jobs_for(self, runs: SpecMap<Run, Plan>) -> Bool {
+  every job in @waiting.items() { runs.get(job.run) == @plan_of(job) }
+    and every run, _ in runs { @has_job_for(run) }
+    and if @current is some(job) {
+      runs.get(job.run) is some(plan)
+        and plan.urgency == job.urgency
+        and (@is_running or plan == @plan_of(job))
+    }
+}
+
+spec fn Machine.has_job_for(self, run: Run) -> Bool {
+  @current?.run == run or any job in @waiting.items() { job.run == run }
+}
+
+spec fn Machine.plan_of(self, job: Job) -> Plan {
+  plan = Plan { urgency: job.urgency, scopes: @tree.path(job.destination()) }
+  if job.suspended_in is none { return plan }
+  Plan { ..plan, suspended_with: @script.settings_in(plan.scopes) }
+}
+
+spec fn Machine.heads_for_first_of(self, runs: SpecMap<Run, Plan>) -> Bool {
+  job = @current else return every run: Run { not runs.has(run) }
+  is_first(job.run, runs) and runs.get(job.run) == @plan_of(job)
+}
+
+spec fn Machine.has_most_urgent(self) -> Bool {
+  every other in @waiting.items() { @current is some(job) and goes_before(job, other) }
+}
+
+internal spec fn Machine.first_scopes(self, mission: MissionId) -> [ScopeId] {
+  start = @stack.starts.get(mission) else return []
+  @tree.path(start.node)
+}
+
+// Whoever has followed the machine this far allows the event, and can go on following it.
+spec fn Machine.keeps_the_rules(self, earlier: Machine, event: Event?) -> Bool {
+  @flies(earlier.script) and every observer: Observer {
+    if earlier.agrees_with(observer) {
+      observer.allows(event, @script) and @agrees_with(observer.after(event))
+    }
+  }
 }

@@ -1,0 +1,36 @@
+// The claims about a machine's whole life. Nothing calls this: it's here to be proved.
+
+import ./commands { Point }
+import ./machine { Machine }
+import ./observer { Observer }
+import ./script { MissionId, Script }
+
+pub type Call = request(MissionId, Int, Point) | next
+
+// For any script, and any requests at any times, every event keeps the rules in observer.stet.
+pub fn every_flight_keeps_the_rules(script: Script, calls: [Call]) -> ProofOnly<Bool> {
+  claim result
+
+  var machine = Machine.new(script)
+  spec var observer = Observer { settings: script.defaults }
+  spec var is_allowed = true
+  for call in calls {
+    invariant is_allowed and machine.flies(script) and machine.agrees_with(observer)
+
+    match call {
+      :request(mission, urgency, origin) => {
+        _run = machine.request(mission, urgency, origin) catch _ { continue }
+        spec is_allowed = is_allowed
+          and every other, _ in observer.unfinished { other.number < _run.number }
+        spec observer = observer.after_request(_run, urgency, machine.first_scopes(mission))
+      }
+      :next => {
+        _event = machine.next()
+        spec is_allowed = is_allowed and observer.allows(_event, script)
+        spec observer = observer.after(_event)
+      }
+    }
+  }
+
+  proof_only(is_allowed)
+}
