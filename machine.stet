@@ -3,7 +3,7 @@
 part proofs/machine
 
 import ./call_stack { CallStack, Frame }
-import ./commands { Command, Point, Settings }
+import ./commands { Action, Command, Point, Settings }
 import ./events { Event, Run }
 import ./observer { Observer, Plan, is_first }
 import ./scope_tree { NodeId, ScopeTree, next_id, one_deeper_is_child, parent_is_inside, root }
@@ -34,21 +34,14 @@ pub type Machine {
   exits_left: u32 = 0,
   entries_left: List<NodeId> = [],
 }
-  claim @tree.agrees_with(@script)
+  claim @tree.agrees_with(@script) and @winder.agrees_with(@script, @tree)
   claim @stack.starts.items.size == @script.missions.size and @stack.can_start_all(@script, @tree)
-  claim @winder.agrees_with(@script, @tree)
   claim if @is_running { @is_in_mission() } else { @is_in_switch() }
-  claim every job in @waiting.items() { @tree.is_inside(job.destination(), job.top.node) }
   claim is_heap(@waiting.items(), goes_before)
+  claim every job in @waiting.items() { @tree.is_inside(job.destination(), job.top.node) }
   claim every job in @waiting.items() { @can_run(job) and @waiting.items().count_of(job) == 1 }
-  claim if @current is some(job) { @can_run(job) }
-  // The jobs share one list of frames, so a more urgent job's have to be above a less urgent one's.
-  claim every a in @waiting.items() {
-    every b in @waiting.items() { a == b or @are_apart(a, b) }
-  }
-  claim if @current is some(job) {
-    every other in @waiting.items() { @are_apart(job, other) }
-  }
+  claim @waiting_jobs_are_apart()
+  claim if @current is some(job) { @can_run(job) and @is_apart_from_waiting(job) }
 
 pub fn Machine.new(take script: Script) -> Machine {
   claim never panics except [next_id]
@@ -73,6 +66,7 @@ pub fn Machine.request(
     == (@script.missions.get(Int(mission)) is some(known)
       and known.routine.reach + origin.extent() <= max_reach)
 
+  claim if succeeds { result.mission == mission }
   claim every observer: Observer {
     if succeeds and (old self).agrees_with(observer) {
       @agrees_with(observer.after_request(result, urgency, @first_scopes(mission)))
@@ -108,6 +102,11 @@ pub fn Machine.next(edit self) -> Event? {
       and identical(self, Machine { ..old self, winder: @winder })
   }
 
+  // At any other time, a running mission that has more to do gives way to it at once.
+  claim if old @is_running and old @current is some(job) and not job.top.is_finished(@script) {
+    (old @winder).is_crossing() or (old self).has_most_urgent() or result == :suspended(job.run)
+  }
+
   if @winder.is_crossing() { return @continue_crossing() }
   if @is_running {
     return if @should_suspend() { @suspend() } else { @continue_mission() }
@@ -125,7 +124,13 @@ pub fn Machine.next_command(edit self) -> Command? {
 }
 
 // The settings of a drone that has obeyed every command so far.
-pub fn Machine.settings(self) -> Settings { @winder.settings }
+pub fn Machine.settings(self) -> Settings {
+  claim every observer: Observer {
+    if @agrees_with(observer) { result == observer.settings }
+  }
+
+  @winder.settings
+}
 
 // Words one of this machine's events for a log.
 pub fn Machine.describe(self, event: Event) -> Text {
@@ -253,15 +258,12 @@ fn Machine.continue_mission(edit self) -> Event? {
     invariant @tree.is_child(job.top.node, @winder.node)
       or @tree.is_inside(@winder.node, job.top.node)
     invariant every other in @waiting.items() { @can_run(other) and @are_apart(job, other) }
-    invariant every a in @waiting.items() {
-      every b in @waiting.items() { a == b or @are_apart(a, b) }
-    }
-
-    invariant job.top.is_finished(@script)
-      or every other in @waiting.items() { goes_before(job, other) }
+    invariant @waiting_jobs_are_apart()
+    invariant job.top.is_finished(@script) or @has_most_urgent()
 
     if job.top.is_finished(@script) { return @finish() }
     if @stack.step(edit job.top, job.origin, @script, edit @tree) is some(action) {
+      proof own_action_keeps_the_rules(old self, self, action)
       return :command(:act(action))
     }
   }

@@ -7,6 +7,7 @@ spec fn Machine.can_run(self, job: Job) -> Bool {
     and @stack.can_run(job.top, max_reach - job.origin.extent(), @script, @tree)
 }
 
+// The jobs share one list of frames, so a more urgent job's have to be above a less urgent one's.
 spec fn Machine.are_apart(self, a: Job, b: Job) -> Bool {
   a.run.number != b.run.number
     and if goes_before(a, b) {
@@ -14,6 +15,16 @@ spec fn Machine.are_apart(self, a: Job, b: Job) -> Bool {
     } else {
       @stack.is_above(b.top, a.top)
     }
+}
+
+spec fn Machine.waiting_jobs_are_apart(self) -> Bool {
+  every a in @waiting.items() {
+    every b in @waiting.items() { a == b or @are_apart(a, b) }
+  }
+}
+
+spec fn Machine.is_apart_from_waiting(self, job: Job) -> Bool {
+  every other in @waiting.items() { @are_apart(job, other) }
 }
 
 // Where a job that isn't running will start or resume.
@@ -96,4 +107,13 @@ spec fn Machine.keeps_the_rules(self, earlier: Machine, event: Event?) -> Bool {
       observer.allows(event, @script) and @agrees_with(observer.after(event))
     }
   }
+}
+
+proof fn own_action_keeps_the_rules(earlier: Machine, now: Machine, action: Action) {
+  require now.is_running, not now.winder.is_crossing(), now.flies(earlier.script)
+  require every observer: Observer {
+    if earlier.agrees_with(observer) { now.agrees_with(observer) }
+  }
+
+  claim now.keeps_the_rules(earlier, :command(:act(action)))
 }
