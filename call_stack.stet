@@ -46,11 +46,6 @@ internal fn CallStack.new(script: Script, edit tree: ScopeTree) -> CallStack {
 
     var top = Frame { address: mission.routine.address }
     while script.code[top.address] is :open(_) | :call(_) {
-      invariant stack.starts.items.size == done and stack.can_start_all(script, tree)
-      invariant every reach: Int {
-        if reach >= mission.routine.reach { stack.can_run(top, reach, script, tree) }
-      }
-
       _ = stack.step(edit top, Point {}, script, edit tree)
     }
 

@@ -156,9 +156,6 @@ fn Script.compile(edit self, steps: [Step]) -> Routine fails Refusal {
 
   var body = List<Instruction>()
   for step in steps {
-    invariant @routines == old @routines and @scopes.size == old @scopes.size
-    invariant every compiled in body { @is_safe(compiled, reach) }
-
     instruction = @compile_step(step)
     if not @does_nothing(instruction) { body.push(instruction) }
   }

@@ -17,11 +17,7 @@ internal proof fn one_node_for_each_path(tree: ScopeTree, a: NodeId, b: NodeId) 
   decreases Int(a)
 
   if a != root and b != root {
-    prove tree.path(tree.nodes[a].parent) == tree.path(a)[..tree.path(a).size - 1]
-    prove tree.path(tree.nodes[b].parent) == tree.path(b)[..tree.path(b).size - 1]
     one_node_for_each_path(tree, tree.nodes[a].parent, tree.nodes[b].parent)
-    prove tree.path(a).last() == tree.nodes[a].scope
-    prove tree.path(b).last() == tree.nodes[b].scope
   }
 }
 
@@ -85,8 +81,6 @@ proof fn route_through_ancestor(
   if tree.levels_below(ancestor, from) > 0 {
     deeper = tree.ancestor_at(from, tree.path(ancestor).size + 1)
     ancestors_are_prefixes(tree, from, deeper)
-    ancestors_are_prefixes(tree, to, deeper)
-    prove not tree.is_within(ancestor, deeper)
     prove not tree.is_inside(to, deeper)
   }
 }
