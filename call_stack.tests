@@ -56,3 +56,14 @@ test "a mission starts inside its first scopes, and finishes inside its last" {
   expect rig.run(edit top) == [:land, :land]
   expect top.node == rig.tree.child(root, inner, [])
 }
+
+test "the longest repeat ends after its last round" {
+  var script = Script.new()
+  landing = script.add_routine([:act(:land)])
+  mission = script.add_mission("", [:act(:take_off), :repeat(u32.max_value(), Point {}, landing)])
+
+  var rig = Rig.new(script), top = rig.stack.start_of(mission)
+  expect rig.run(edit top, limit: 1) == [:take_off]
+  top.round = u32.max_value() - 2
+  expect rig.run(edit top) == [:land, :land]
+}

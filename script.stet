@@ -72,6 +72,9 @@ pub type Script {
   claim every mission in @missions {
     @reaches.get(mission.routine.address) == mission.routine.reach
   }
+  claim every pub method {
+    @defaults == old @defaults and (old @scopes).is_prefix_of(@scopes)
+  }
 
 // Whether the instruction names only what's in the script, and visits no point beyond `reach`.
 internal spec fn Script.is_safe(self, instruction: Instruction, reach: Int) -> Bool {
@@ -108,7 +111,11 @@ pub spec fn Script.accepts(self, steps: [Step]) -> Bool {
 }
 
 // `defaults` are the settings outside every scope, which the drone has to start with.
-pub fn Script.new(defaults: Settings = Settings {}) -> Script { Script { defaults } }
+pub fn Script.new(defaults: Settings = Settings {}) -> Script {
+  claim result.defaults == defaults
+
+  Script { defaults }
+}
 
 // The settings in force when these scopes are open, of which the first is the outermost.
 pub spec fn Script.settings_in(self, open: [ScopeId]) -> Settings {
@@ -119,6 +126,8 @@ pub spec fn Script.settings_in(self, open: [ScopeId]) -> Settings {
 }
 
 pub fn Script.add_scope(edit self, take scope: Scope) -> ScopeId {
+  claim @scopes == old @scopes + [scope] and Int(result) == old @scopes.size
+
   @scopes.push(scope)
   ScopeId(@scopes.size - 1)
 }

@@ -139,7 +139,7 @@ fn Model.move_to(edit self, take open: List<ScopeId>) {
 }
 
 fn settings_in(world: World, open: [ScopeId]) -> [Setting; 4] {
-  defaults = world.script.defaults
+  defaults = worlds.defaults
   var settings: [Setting; 4] = [
     :height(defaults.height),
     :speed(defaults.speed),

@@ -1,5 +1,5 @@
 // Scripts that are longer and deeper than any random one.
-import missions { Action, Command, Machine, Point, Scope, Script, Step }
+import missions { Action, Command, Event, Machine, Point, Scope, Script, Step }
 
 // Too many for a 16-bit counter.
 const many = 70_000
@@ -37,7 +37,21 @@ test "a scope that's opened inside itself many times runs its routines once" {
 
   var machine = Machine.new(script)
   machine.request(hop)
-  expect remaining_commands(edit machine) == [:act(:take_off), :act(:land)]
+  var events = List<Event>()
+  while machine.next() is some(event) { events.push(event) }
+  expect events.filter(event => event is :command(_))
+    == [:command(:act(:take_off)), :command(:act(:land))]
+  expect events.count(event => event == :nested(flight)) == many - 1
+}
+
+test "a long repeat makes every call" {
+  var script = Script.new()
+  leg = script.add_routine([:act(:fly_to(Point {}))])
+  row = script.add_mission("", [:repeat(many, Point { east: 1 }, leg)])
+
+  var machine = Machine.new(script)
+  machine.request(row)
+  expect remaining_commands(edit machine) == legs(0).map(action => Command.act(action))
 }
 
 test "many suspended runs of one mission each go on where they stopped" {

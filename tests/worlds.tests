@@ -6,7 +6,7 @@ import missions {
 }
 import random { Rng }
 
-pub const defaults = Settings { height: 1, speed: 2 }
+pub const defaults = Settings { height: 1, speed: 2, zoom: 0, band: :thermal }
 
 pub data Request { mission: MissionId, urgency: Int, origin: Point }
 
