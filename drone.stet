@@ -32,7 +32,9 @@ pub type Drone {
 
 // Returns a drone on the ground at (0, 0), with a full battery and its camera off.
 pub fn Drone.new(full_charge: u32, settings: Settings = Settings {}) -> Drone {
-  claim result.settings == settings and result.charge == full_charge
+  claim result.settings == settings
+    and result.charge == full_charge
+    and result.full_charge == full_charge
 
   Drone { full_charge, charge: full_charge, settings }
 }
@@ -53,6 +55,19 @@ pub fn Drone.obey(edit self, command: Command) fails Fault {
 }
 
 fn Drone.act(edit self, action: Action) fails Fault {
+  claim if succeeds {
+    @is_flying == (action is :take_off or (old @is_flying and action is not :land))
+      and @is_camera_on
+        == (action is :start_camera or (old @is_camera_on and action is not :stop_camera))
+  }
+
+  claim if succeeds and action is :swap_battery { @charge == @full_charge }
+  claim if succeeds and action is :photograph(place) {
+    @photos == old @photos + [Photo { place, settings: @settings }]
+  } else {
+    @photos == old @photos
+  }
+
   if fault_of(action, @is_flying, @is_camera_on) is some(fault) { fail fault }
   match action {
     :take_off => @is_flying = true
