@@ -8,6 +8,8 @@
   alternation, so the inner use applies the scope's settings and runs neither routine.
 - **Is the drone's position a setting?** Here it isn't, and a resumed mission isn't flown back.
   A photograph names its own place, so an interruption can't move it.
+- **May a switch's cost depend on the queue?** SPEC.md says that it costs only the scopes that differ.
+  Here, choosing the next mission also takes time by the logarithm of the number that are waiting.
 
 ## Rules that must always hold
 1. A scope is never entered twice without an exit between, nor exited without an entry. When no
@@ -18,6 +20,8 @@
 4. A resumed mission has exactly the settings that it had before.
 5. An interrupted mission goes on where it stopped. No action is lost, repeated or moved.
 6. A switch costs only the scopes that differ, however deep the shared scopes or the saved stack.
+   It never goes through all the waiting missions.
+7. A mission that has been accepted doesn't fail in flight on an offset or an id.
 
 ## Other rules
 - Missions of equal urgency fly in the order of their requests, and a suspended one keeps its place.

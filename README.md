@@ -83,28 +83,56 @@ A stack of any depth is saved as one frame, and each mission's first scopes are 
 machine is made. So a switch never visits a shared scope. bench/main.stet measured these times for
 an interruption and the resumption after it, on a noisy computer:
 
-| Shared scopes | Other scopes in each mission | There and back |
-|-:|-:|-:|
-| 1 | 1 | 90 to 165 ns |
-| 1,000,000 | 1 | 100 to 165 ns |
-| 1 | 1,000 | 40 to 75 µs |
+| Shared scopes | Other scopes in each mission | Other missions, queued or suspended | There and back |
+|-:|-:|-:|-:|
+| 1 | 1 | 0 | 90 to 165 ns |
+| 1,000,000 | 1 | 0 | 90 to 165 ns |
+| 1 | 1,000 | 0 | 40 to 75 µs |
+| 1 | 1 | 100,000 | 260 to 370 ns |
+
+The waiting missions are in a heap, so choosing the next takes time by the logarithm of their number.
 
 A machine keeps a small record of each different nesting of scopes that it has reached, for as long
 as it lives. Flying the same missions again adds none.
 
 ## What's proved, and what's tested
 
-Proved:
-- Given two places in the tree of scopes, the search finds their deepest shared ancestor and the way
-  down from it, and its loop runs once for each scope that differs.
-- A request only changes the queue. While an entry or exit is under way, no mission starts, stops or
-  advances, however urgent it is.
-- When an entry or exit ends, the machine's settings are those that the tree has for the scopes that
-  are then open. Building the tree from a script is only tested.
-- A refused request doesn't change the machine, and a refused command doesn't change the drone.
+These are proved of the events from `next`, for any script and any requests at any times.
+observer.stet states them, and proved.stet claims them.
+- **Entries and exits alternate** for every scope, and the innermost is closed first. When `next`
+  returns none, every accepted request has finished and every scope has been exited.
+- **Shared scopes are left alone.** A switch only exits scopes that the most urgent mission doesn't
+  share, and only enters those on the way down to that mission's. Working out which scopes a mission
+  begins in, from its steps, is only tested.
+- **A resumed mission has the settings and the scopes that it was suspended with.**
+- **Routines are sent whole.** News of an entry or exit follows all of its routine, in order, and a
+  switch sends no other action.
+- **The settings are the script's.** At every action and piece of news, the commands so far add up
+  to the defaults, overridden by each open scope from the outside in. A scope counts as open during
+  its own routines. `machine.settings()` always returns what the commands add up to.
+- **Only the most urgent mission starts or resumes,** or the earliest of those that tie. One is only
+  suspended for a mission that goes before it.
 
-The rest is tested, on random scripts and interruptions: that entries and exits alternate, that a
-switch runs whole routines and leaves shared scopes alone, that a resumed mission has its old
-settings, and that no action is lost, repeated or moved. Every event is compared with a slow, plain
-machine's. The cost of a whole switch is only timed, by test/switch_cost.sh. Indexes and arithmetic
-that the compiler can't prove safe are checked at run time.
+These are proved of single calls:
+- While an entry or exit is under way, no mission starts, stops or advances. At any other time, a
+  running mission with more to do is suspended as soon as a more urgent one is waiting.
+- `Machine.new` and `next` never panic, so an accepted mission can't fail in flight on an offset or
+  an id. That leaves out running out of memory, or having 2^32 nestings of scopes or saved calls.
+- A routine, mission or request is accepted exactly when its ids and offsets are in range. A refused
+  one changes nothing. That a routine's recorded reach is no larger than it need be is only tested.
+- The search for a shared ancestor finds the deepest, and its loop runs once for each scope that
+  differs.
+- The drone starts with the settings that it's given, no action changes one, and a photo records
+  them. A refused command doesn't change the drone.
+
+These are only tested:
+- That a mission takes the actions and opens the scopes that its steps name, with none lost, repeated
+  or moved, and that it ends. Also that only settings that change are sent. On random scripts and
+  interruptions, every event is compared with a slow, plain machine's.
+- The cost of a whole switch. test/switch_cost.sh fails if the time for each scope that differs grows
+  tenfold with many shared scopes, scopes that differ, or queued or suspended missions.
+- `next_command`, the words for events and failures, which commands the drone refuses, and where it
+  flies and how much charge that takes.
+
+These are checked at run time, and panic: a script that outgrows its 32-bit ids, 2^63 requests, and
+an event given to `describe` with an id that isn't in the script.
