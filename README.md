@@ -102,8 +102,9 @@ observer.stet states them, and proved.stet claims them.
 - **Entries and exits alternate** for every scope, and the innermost is closed first. When `next`
   returns none, every accepted request has finished and every scope has been exited.
 - **Shared scopes are left alone.** A switch only exits scopes that the most urgent mission doesn't
-  share, and only enters those on the way down to that mission's. Working out which scopes a mission
-  begins in, from its steps, is only tested.
+  share, and only enters those on the way down to that mission's. That goes by the requests made
+  before each entry or exit began. Working out which scopes a mission begins in, from its steps, is
+  only tested.
 - **A resumed mission has the settings and the scopes that it was suspended with.**
 - **Routines are sent whole.** News of an entry or exit follows all of its routine, in order, and a
   switch sends no other action.
