@@ -35,6 +35,16 @@ test "each leg is measured from where the last one ended, and rounded up" {
   expect drone_after(legs).charge == 100 - 5 - 2
 }
 
+test "a very long leg takes exactly its length, rounded up" {
+  (east, north, meters) =
+    each((67_108_864, 1, 67_108_865), (3 * 303_700_181, 4 * 303_700_181, 5 * 303_700_181))
+
+  var drone = Drone.new(u32(meters))
+  drone.obey(:act(:take_off))
+  expect drone.obey(:act(:fly_to(Point { east: i32(east), north: i32(north) }))) succeeds
+  expect drone.charge == 0
+}
+
 test "the drone refuses what it can't do" {
   here = Point {}
   expect drone_after([:take_off, each(:take_off, :swap_battery)]) fails :in_the_air
