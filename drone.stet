@@ -48,6 +48,17 @@ pub fn Drone.obey(edit self, command: Command) fails Fault {
     :act(_) => @settings == old @settings
   }
 
+  // A leg takes its length in charge, rounded up, and is only too far if that's more than there is.
+  claim if command is :act(:fly_to(place) | :photograph(place)) {
+    from = old @place
+    used = Int(old @charge) - @charge
+    if succeeds {
+      @place == place and is_in_range(from, place, used) and not is_in_range(from, place, used - 1)
+    } else if fails :battery_too_low {
+      not is_in_range(from, place, old @charge)
+    }
+  }
+
   match command {
     :set(setting) => @settings.apply(setting)
     :act(action) => @act(action)
@@ -101,4 +112,10 @@ fn distance(from: Point, to: Point) -> Int {
   east = F64(to.east) - F64(from.east)
   north = F64(to.north) - F64(from.north)
   (east * east + north * north).sqrt().ceil().to_int() else panic("coordinates have only 32 bits")
+}
+
+pub spec fn is_in_range(from: Point, to: Point, meters: Int) -> Bool {
+  east = Int(to.east) - from.east
+  north = Int(to.north) - from.north
+  meters >= 0 and east * east + north * north <= meters * meters
 }
