@@ -40,6 +40,7 @@ pub fn Drone.new(full_charge: u32, settings: Settings = Settings {}) -> Drone {
 }
 
 pub fn Drone.obey(edit self, command: Command) fails Fault {
+  claim never panics
   claim if fails { identical(self, old self) }
 
   // A setting is never refused, and no action changes one.
@@ -103,15 +104,20 @@ table fault_of(action: Action, is_flying: Bool, is_camera_on: Bool) -> Fault? {
 }
 
 fn Drone.fly_to(edit self, place: Point) fails Fault {
-  @charge = u32.of(Int(@charge) - distance(@place, place)) else fail Fault.battery_too_low
+  east = i128(place.east) - @place.east
+  north = i128(place.north) - @place.north
+  squared_length = east * east + north * north
+  if squared_length > i128(@charge) * @charge { fail Fault.battery_too_low }
+
+  @charge -= u32(square_root_rounded_up(u64(squared_length)))
   @place = place
 }
 
-// Rounds up to a whole meter.
-fn distance(from: Point, to: Point) -> Int {
-  east = F64(to.east) - F64(from.east)
-  north = F64(to.north) - F64(from.north)
-  (east * east + north * north).sqrt().ceil().to_int() else panic("coordinates have only 32 bits")
+fn square_root_rounded_up(square: u64) -> u64 {
+  claim square <= result * result and (result == 0 or (result - 1) * (result - 1) < square)
+
+  root = square.isqrt()
+  if root * root < square { root + 1 } else { root }
 }
 
 pub spec fn is_in_range(from: Point, to: Point, meters: Int) -> Bool {
