@@ -1,5 +1,5 @@
-// A simulated drone. It refuses any command that a real one couldn't follow, so flying a script on
-// it shows a missing or doubled entry or exit routine.
+// A simulated drone. It refuses an action that it's in no state to take, so flying a script on it
+// shows a missing or doubled entry or exit routine.
 
 import ./commands { Action, Command, Point, Settings }
 
@@ -49,15 +49,34 @@ pub fn Drone.obey(edit self, command: Command) fails Fault {
     :act(_) => @settings == old @settings
   }
 
-  // A leg takes its length in charge, rounded up, and is only too far if that's more than there is.
-  claim if command is :act(:fly_to(place) | :photograph(place)) {
+  claim if command is :act(action) { succeeds == (old self).can_take(action) }
+  claim if fails :battery_too_low {
+    command is :act(:fly_to(place) | :photograph(place)) and not is_in_range(@place, place, @charge)
+  }
+
+  claim if succeeds and command is :act(action) {
+    @is_flying == (action is :take_off or (old @is_flying and action is not :land))
+      and @is_camera_on
+        == (action is :start_camera or (old @is_camera_on and action is not :stop_camera))
+  } else {
+    @is_flying == old @is_flying and @is_camera_on == old @is_camera_on
+  }
+
+  // A leg takes its length in charge, rounded up. Nothing else moves the drone or drains it.
+  claim if succeeds and command is :act(:fly_to(place) | :photograph(place)) {
     from = old @place
     used = Int(old @charge) - @charge
-    if succeeds {
-      @place == place and is_in_range(from, place, used) and not is_in_range(from, place, used - 1)
-    } else if fails :battery_too_low {
-      not is_in_range(from, place, old @charge)
-    }
+    @place == place and is_in_range(from, place, used) and not is_in_range(from, place, used - 1)
+  } else {
+    is_swapped = succeeds and command is :act(:swap_battery)
+    @place == old @place and @charge == if is_swapped { @full_charge } else { old @charge }
+  }
+
+  claim @full_charge == old @full_charge
+  claim if succeeds and command is :act(:photograph(place)) {
+    @photos == old @photos + [Photo { place, settings: @settings }]
+  } else {
+    @photos == old @photos
   }
 
   match command {
@@ -67,19 +86,6 @@ pub fn Drone.obey(edit self, command: Command) fails Fault {
 }
 
 fn Drone.act(edit self, action: Action) fails Fault {
-  claim if succeeds {
-    @is_flying == (action is :take_off or (old @is_flying and action is not :land))
-      and @is_camera_on
-        == (action is :start_camera or (old @is_camera_on and action is not :stop_camera))
-  }
-
-  claim if succeeds and action is :swap_battery { @charge == @full_charge }
-  claim if succeeds and action is :photograph(place) {
-    @photos == old @photos + [Photo { place, settings: @settings }]
-  } else {
-    @photos == old @photos
-  }
-
   if fault_of(action, @is_flying, @is_camera_on) is some(fault) { fail fault }
   match action {
     :take_off => @is_flying = true
@@ -118,6 +124,17 @@ fn square_root_rounded_up(square: u64) -> u64 {
 
   root = square.isqrt()
   if root * root < square { root + 1 } else { root }
+}
+
+pub spec fn Drone.can_take(self, action: Action) -> Bool {
+  match action {
+    :take_off | :swap_battery => not @is_flying
+    :land => @is_flying
+    :start_camera => not @is_camera_on
+    :stop_camera => @is_camera_on
+    :fly_to(place) => @is_flying and is_in_range(@place, place, @charge)
+    :photograph(place) => @is_flying and @is_camera_on and is_in_range(@place, place, @charge)
+  }
 }
 
 pub spec fn is_in_range(from: Point, to: Point, meters: Int) -> Bool {
