@@ -118,6 +118,11 @@ pub fn Machine.next(edit self) -> Event? {
 
 // Like `next`, for a caller who only wants the commands.
 pub fn Machine.next_command(edit self) -> Command? {
+  // It stops at the first command or at the end, and returns what it stopped at.
+  claim before Machine.next { not Machine.next returned (none | some(:command(_))) }
+  claim last Machine.next returned event
+    and if result is some(command) { event == :command(command) } else { event is none }
+
   loop {
     if try @next() is :command(command) { return command }
   }
