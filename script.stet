@@ -73,7 +73,10 @@ pub type Script {
     @reaches.get(mission.routine.address) == mission.routine.reach
   }
   claim every pub method {
-    @defaults == old @defaults and (old @scopes).is_prefix_of(@scopes)
+    @defaults == old @defaults
+      and (old @scopes).is_prefix_of(@scopes)
+      and (old @routines).is_prefix_of(@routines)
+      and (old @missions).is_prefix_of(@missions)
   }
 
 // Whether the instruction names only what's in the script, and visits no point beyond `reach`.
@@ -110,6 +113,12 @@ pub spec fn Script.accepts(self, steps: [Step]) -> Bool {
   every step in steps { @knows(step) and @extent_of(step) <= max_reach }
 }
 
+// Whether `reach` is that of the furthest step, or 0 if there are none.
+pub spec fn Script.is_reach_of(self, steps: [Step], reach: Int) -> Bool {
+  every step in steps { @knows(step) and @extent_of(step) <= reach }
+    and (reach == 0 or any step in steps { @extent_of(step) == reach })
+}
+
 // `defaults` are the settings outside every scope, which the drone has to start with.
 pub fn Script.new(defaults: Settings = Settings {}) -> Script {
   claim result.defaults == defaults
@@ -135,6 +144,12 @@ pub fn Script.add_scope(edit self, take scope: Scope) -> ScopeId {
 pub fn Script.add_routine(edit self, steps: [Step]) -> RoutineId fails Refusal {
   claim succeeds == (old self).accepts(steps)
   claim if fails { identical(self, old self) }
+  claim if succeeds {
+    Int(result) == old @routines.size
+      and @routines.get(Int(result)) is some(added)
+      and @routines == old @routines + [added]
+      and (old self).is_reach_of(steps, added.reach)
+  }
 
   routine = @compile(steps)
   @routines.push(routine)
@@ -144,6 +159,13 @@ pub fn Script.add_routine(edit self, steps: [Step]) -> RoutineId fails Refusal {
 pub fn Script.add_mission(edit self, name: Str, steps: [Step]) -> MissionId fails Refusal {
   claim succeeds == (old self).accepts(steps)
   claim if fails { identical(self, old self) }
+  claim if succeeds {
+    Int(result) == old @missions.size
+      and @missions.get(Int(result)) is some(added)
+      and @missions == old @missions + [added]
+      and added.name == name
+      and (old self).is_reach_of(steps, added.routine.reach)
+  }
 
   routine = @compile(steps)
   @missions.push(Mission { name, routine })
@@ -155,10 +177,12 @@ fn Script.compile(edit self, steps: [Step]) -> Routine fails Refusal {
   claim succeeds == (old self).accepts(steps)
   claim if fails { identical(self, old self) }
   claim if succeeds { @reaches.get(result.address) == result.reach }
+  claim if succeeds { (old self).is_reach_of(steps, result.reach) }
 
   var reach: Reach = 0
   for done, step in steps {
     invariant every i in 0..done { @knows(steps[i]) and @extent_of(steps[i]) <= reach }
+    invariant reach == 0 or any i in 0..done { @extent_of(steps[i]) == reach }
 
     reach = max(reach, @checked_reach(step))
   }

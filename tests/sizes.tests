@@ -1,5 +1,5 @@
 // Scripts that are longer and deeper than any random one.
-import missions { Action, Command, Event, Machine, Point, Scope, Script, Step }
+import missions { Action, Command, Event, Machine, MissionId, Point, Scope, Script, Step }
 
 // Too many for a 16-bit counter.
 const many = 70_000
@@ -52,6 +52,21 @@ test "a long repeat makes every call" {
   var machine = Machine.new(script)
   machine.request(row)
   expect remaining_commands(edit machine) == legs(0).map(action => Command.act(action))
+}
+
+test "each of many missions flies its own steps, in its own scope" {
+  var script = Script.new(), ids = List<MissionId>(), expected = List<Action>()
+  entries = legs(1)
+  for at, leg in legs(0) {
+    scope = script.add_scope(Scope { name: "", entry: [entries[at]] })
+    body = script.add_routine([:act(leg)])
+    ids.push(script.add_mission("", [:inside([scope], body), :act(leg)]))
+    expected.extend([entries[at], leg, leg])
+  }
+
+  var machine = Machine.new(script)
+  for mission in ids { machine.request(mission) }
+  expect remaining_commands(edit machine) == expected.map(action => Command.act(action))
 }
 
 test "many suspended runs of one mission each go on where they stopped" {
