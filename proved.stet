@@ -3,6 +3,7 @@
 import ./commands { Point }
 import ./machine { Machine }
 import ./observer { Observer }
+import ./scope_tree { next_id }
 import ./script { MissionId, Script }
 
 pub type Call = request(MissionId, Int, Point) | next
@@ -33,4 +34,12 @@ pub fn every_flight_keeps_the_rules(script: Script, calls: [Call]) -> ProofOnly<
   }
 
   proof_only(is_allowed)
+}
+
+// A machine may only panic in `next_id`, and that doesn't while there's a 32-bit id left.
+pub fn every_id_can_be_used(count: u32) -> u32 {
+  claim never panics
+  claim result == count
+
+  next_id(count)
 }
