@@ -40,6 +40,11 @@ fn run_until_mission_has_control(edit machine: Machine) {
   while machine.next() is some(event) and event is not :started(_) | :resumed(_) {}
 }
 
+fn fly_to_first_photo(edit machine: Machine, mission: MissionId, urgency: Int) {
+  machine.request(mission, urgency)
+  while machine.next_command() is some(command) and command is not :act(:photograph(_)) {}
+}
+
 fn interrupt_and_resume(edit machine: Machine, interruption: MissionId) {
   machine.request(interruption, urgency: 1)
   run_until_mission_has_control(edit machine)
@@ -54,18 +59,15 @@ fn time_switch(load: Load) -> F64 {
   low = add_scopes(edit script, load.own, 5)
   photo = script.add_routine([:act(:photograph(Point {}))])
   deep_photo = nest(edit script, shared + high, photo)
-  survey = script.add_mission("survey", [:call(deep_photo)])
+
+  // The survey acts first, or its stack would be built ahead of time and there'd be none to save.
+  survey = script.add_mission("survey", [:act(:take_off), :call(deep_photo)])
   look = script.add_mission("look", [:inside(shared + low, photo)])
 
   var machine = Machine.new(script), best = F64.infinity()
-  for urgency in -load.suspended..0 {
-    machine.request(survey, urgency)
-    run_until_mission_has_control(edit machine)
-  }
-
+  for urgency in -load.suspended..0 { fly_to_first_photo(edit machine, survey, urgency) }
   for _ in 0..load.queued { machine.request(look, urgency: -1) }
-  machine.request(survey)
-  run_until_mission_has_control(edit machine)
+  fly_to_first_photo(edit machine, survey, 0)
 
   // Rounds are short, so that some of them run undisturbed on a busy computer.
   deadline = Clock.monotonic() + 200ms
