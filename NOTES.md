@@ -1,15 +1,26 @@
 # Notes
 
 ## Open questions
+- **Is it a setting that the camera is on, or that the drone is flying?** Here it isn't. A switch
+  only runs scopes' routines, so if either mission starts or stops the camera in its own steps, a
+  survey can resume with it off. Such steps could be refused, or the machine could track the two.
+- **Should a switch go straight from one height to the next?** Here each exit puts its settings back
+  before the next entry. So from a scope at 100 m to one at 120 m, the drone is first sent to the
+  height outside both, which by default is 30 m. It could skip a value that no action uses.
 - **When do two missions share a scope?** SPEC.md doesn't say. Here they share it if both reach it
   through the same scopes in the same order. A scope that they nest differently lies below their
-  shared ancestor, so a switch exits it and enters it again.
+  shared ancestor, so a switch exits it and enters it again. So the drone lands between [flight,
+  camera] and [camera, flight], and the camera restarts on the way to [flight, flight, camera].
 - **What if a call opens a scope that's already open?** Running its entry twice would break the
   alternation, so the inner use applies the scope's settings and runs neither routine.
 - **Is the drone's position a setting?** Here it isn't, and a resumed mission isn't flown back.
-  A photograph names its own place, so an interruption can't move it.
+  A photograph names its own place, so an interruption can't move it. A landing doesn't, so a
+  mission that's interrupted after a step flies it home lands wherever the interruption left it.
+  Flying home and landing in one exit routine is safe.
 - **May a switch's cost depend on the queue?** SPEC.md says that it costs only the scopes that differ.
   Here, choosing the next mission also takes time by the logarithm of the number that are waiting.
+- **How large can a script be?** SPEC.md doesn't say. Here switches are kept cheap with memory, which
+  can grow much faster than the script does. README.md has the sizes.
 
 ## Rules that must always hold
 1. A scope is never entered twice without an exit between, nor exited without an entry. When no
@@ -18,7 +29,8 @@
    outside in. It leaves the scopes that they share alone.
 3. An entry or exit routine is never cut short. A more urgent mission takes over when it ends.
 4. A resumed mission has exactly the settings that it had before.
-5. An interrupted mission goes on where it stopped. No action is lost, repeated or moved.
+5. An interrupted mission goes on where it stopped. No action is lost or repeated, and no point that
+   an action names is moved.
 6. A switch costs only the scopes that differ, however deep the shared scopes or the saved stack.
    It never goes through all the waiting missions.
 7. A mission that has been accepted doesn't fail in flight on an offset or an id.
@@ -26,7 +38,8 @@
 ## Other rules
 - Missions of equal urgency fly in the order of their requests, and a suspended one keeps its place.
 - A switch can itself be interrupted between two routines. The next one starts from there.
-- A mission that has nothing left to do finishes, even if a more urgent one is waiting.
+- A mission resumes in all the scopes that it was suspended in, even if its next step closes them.
+- A running mission that has nothing left to do finishes, even if a more urgent one is waiting.
 - The scopes that a mission begins and ends in can be shared with the missions before and after it.
   One that it closes partway through is really exited, even if a suspended mission has it open.
 - A scope's settings are sent before its entry routine, and put back after its exit routine. Only

@@ -77,6 +77,9 @@ The machine does no input or output, and assumes that each command is done befor
 next. Two missions share a scope if they reach it through the same scopes in the same order.
 NOTES.md has the finer rules.
 
+Take off, land, and start or stop the camera in a scope's routines, as above. If a mission does so
+in its own steps, a switch neither undoes nor redoes it, and a survey can resume with the camera off.
+
 ## What a switch costs
 
 A stack of any depth is saved as one frame, and each mission's first scopes are worked out when the
@@ -92,19 +95,27 @@ an interruption and the resumption after it, on a noisy computer:
 
 The waiting missions are in a heap, so choosing the next takes time by the logarithm of their number.
 
-A machine keeps a small record of each different nesting of scopes that it has reached, for as long
-as it lives. Flying the same missions again adds none.
+A switch is planned in full when it begins, at about 3 ns for each scope that differs. One that's
+interrupted has paid that for scopes that it never reached.
+
+`Machine.new` takes time and memory for each call and scope that each mission begins in, even if
+they all begin in the same ones. With 1,000 missions that begin 1,000 deep, that's 60 ms and 28 MB,
+and with 8,000 of each it's 3.4 s and 1.7 GB.
+
+A machine keeps about 50 bytes for each different nesting of scopes that it has reached, for as long
+as it lives. Flying the same missions again adds none. But a short script can reach a great many: 22
+routines that each call the one before in two different scopes come to 420 MB.
 
 ## What's proved, and what's tested
 
 These are proved of the events from `next`, for any script and any requests at any times.
 observer.stet states them, and proved.stet claims them.
 - **Entries and exits alternate** for every scope, and the innermost is closed first. When `next`
-  returns none, every accepted request has finished and every scope has been exited.
+  returns none, every accepted request has been reported finished and every scope has been exited.
 - **Shared scopes are left alone.** A switch only exits scopes that the most urgent mission doesn't
   share, and only enters those on the way down to that mission's. That goes by the requests made
-  before each entry or exit began. Working out which scopes a mission begins in, from its steps, is
-  only tested.
+  before each entry or exit began. It's only tested that a mission begins in its first scopes and
+  finishes in its last, which is what leaves them for a switch to share.
 - **A resumed mission has the settings and the scopes that it was suspended with.**
 - **Routines are sent whole.** News of an entry or exit follows all of its routine, in order, and a
   switch sends no other action.
@@ -116,24 +127,29 @@ observer.stet states them, and proved.stet claims them.
 
 These are proved of single calls:
 - While an entry or exit is under way, no mission starts, stops or advances. At any other time, a
-  running mission with more to do is suspended as soon as a more urgent one is waiting.
+  running mission with more to do is suspended as soon as a more urgent one is waiting. Telling
+  whether it has more to do is only tested.
+- `next_command` returns the first command that `next` gives, and only returns none if `next` does.
 - `Machine.new` and `next` never panic, so an accepted mission can't fail in flight on an offset or
   an id. That leaves out running out of memory, or having 2^32 nestings of scopes or saved calls.
 - A routine, mission or request is accepted exactly when its ids and offsets are in range. A refused
-  one changes nothing. That a routine's recorded reach is no larger than it need be is only tested.
+  one changes nothing. The id that's returned is that of the scope, routine or mission just added.
 - The search for a shared ancestor finds the deepest, and its loop runs once for each scope that
   differs.
 - The drone starts with the settings that it's given, no action changes one, and a photo records
   them. A refused command doesn't change the drone.
+- The drone refuses an action exactly when being in the air or on the ground, its camera or its
+  charge rules it out. A leg takes its length in charge, rounded up to a meter, and nothing else
+  moves the drone or drains it.
 
 These are only tested:
 - That a mission takes the actions and opens the scopes that its steps name, with none lost, repeated
-  or moved, and that it ends. Also that only settings that change are sent. On random scripts and
-  interruptions, every event is compared with a slow, plain machine's.
+  or moved, and that it ends. Also that an entry or exit sends just the settings that it changes,
+  with no other values on the way. On random scripts and interruptions, every event is compared with
+  a slow, plain machine's.
 - The cost of a whole switch. test/switch_cost.sh fails if the time for each scope that differs grows
-  tenfold with many shared scopes, scopes that differ, or queued or suspended missions.
-- `next_command`, the words for events and failures, which commands the drone refuses, and where it
-  flies and how much charge that takes.
+  tenfold with many shared scopes, saved calls, scopes that differ, or queued or suspended missions.
+- The words for events and failures, and which fault the drone gives when it refuses an action.
 
 These are checked at run time, and panic: a script that outgrows its 32-bit ids, 2^63 requests, and
 an event given to `describe` with an id that isn't in the script.
