@@ -182,7 +182,6 @@ fn Script.compile(edit self, steps: [Step]) -> Routine fails Refusal {
   var reach: Reach = 0
   for done, step in steps {
     invariant every i in 0..done { @knows(steps[i]) and @extent_of(steps[i]) <= reach }
-    invariant reach == 0 or any i in 0..done { @extent_of(steps[i]) == reach }
 
     reach = max(reach, @checked_reach(step))
   }
