@@ -1,12 +1,12 @@
 test "calls that do nothing leave no code" {
   var script = Script.new()
   nothing = script.add_routine([])
-  landing = script.add_routine([:act(:land)])
+  recharge = script.add_routine([:act(:swap_battery)])
   routine = script.compile([
     :call(nothing),
     :inside([], nothing),
     :repeat(4_000_000_000, Point {}, nothing),
-    :repeat(0, Point {}, landing),
+    :repeat(0, Point {}, recharge),
   ])
 
   expect script.code[routine.address] is :end
@@ -22,7 +22,7 @@ test "a scope around nothing is still opened" {
 
 test "an id that the script never gave is refused, and nothing is added" {
   var script = Script.new()
-  routine = script.add_routine([:act(:land)])
+  routine = script.add_routine([:act(:swap_battery)])
   before = copy script
   step: Step = each(
     :call(RoutineId(1)),

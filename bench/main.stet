@@ -61,7 +61,7 @@ fn time_switch(load: Load) -> F64 {
   deep_photo = nest(edit script, shared + high, photo)
 
   // The survey acts first, or its stack would be built ahead of time and there'd be none to save.
-  survey = script.add_mission("survey", [:act(:take_off), :call(deep_photo)])
+  survey = script.add_mission("survey", [:act(:swap_battery), :call(deep_photo)])
   look = script.add_mission("look", [:inside(shared + low, photo)])
 
   var machine = Machine.new(script), best = F64.infinity()

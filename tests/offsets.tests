@@ -30,7 +30,7 @@ test "every kind of step counts toward the limit, wherever it is and whichever w
     :repeat(3, heading.at(3), near),
   )
 
-  var steps: List<Step> = [:act(:take_off), :act(:land)]
+  var steps: List<Step> = [:act(:swap_battery), :act(:swap_battery)]
   steps.insert(each(0..=2), step)
   mission = script.add_mission("", steps)
 

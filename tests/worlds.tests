@@ -68,13 +68,25 @@ pub fn World.fly(self) -> List<Event?> {
   events
 }
 
+const opposites = [[Action.take_off, :land], [Action.start_camera, :stop_camera]]
+
 fn random_scope(edit rng: Rng) -> Scope {
-  Scope {
+  var scope = Scope {
     name: "",
     entry: List.filled_by(random_size(edit rng), _ => random_action(edit rng)),
     exit: List.filled_by(random_size(edit rng), _ => random_action(edit rng)),
     settings: List.filled_by(random_size(edit rng), _ => random_setting(edit rng)),
   }
+
+  // Only the counts have to match, so each opposite can go anywhere in either routine.
+  for _ in 0..rng.below(3) {
+    for action in opposites[rng.below(opposites.size)] {
+      edit routine = if rng.below(2) == 0 { scope.entry } else { scope.exit }
+      routine.insert(rng.below(routine.size + 1), action)
+    }
+  }
+
+  scope
 }
 
 // Most lists are short, so that a flight has many switches.
@@ -97,11 +109,9 @@ fn random_step(edit rng: Rng, scopes: [ScopeId], routines: [RoutineId]) -> Step 
   }
 }
 
-const actions_in_place = [Action.take_off, :land, :start_camera, :stop_camera, :swap_battery]
-
 fn random_action(edit rng: Rng) -> Action {
   match rng.below(3) {
-    0 => actions_in_place[rng.below(actions_in_place.size)]
+    0 => :swap_battery
     1 => :fly_to(random_point(edit rng))
     else => :photograph(random_point(edit rng))
   }
