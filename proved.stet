@@ -1,6 +1,8 @@
 // The claims about a machine's whole life. Nothing calls this: it's here to be proved.
 
 import ./commands { Point }
+import ./drone { Drone }
+import ./events { Run }
 import ./machine { Machine }
 import ./observer { Observer }
 import ./scope_tree { next_id }
@@ -34,6 +36,44 @@ pub fn every_flight_keeps_the_rules(script: Script, calls: [Call]) -> ProofOnly<
   }
 
   proof_only(is_allowed)
+}
+
+// Until the drone refuses a command, every mission resumes with the drone in the air or on the
+// ground, and its camera on or off, just as when it was last suspended.
+pub fn every_mission_resumes_as_it_was(
+  script: Script,
+  calls: [Call],
+  take drone: Drone,
+) -> ProofOnly<Bool> {
+  claim result
+
+  var machine = Machine.new(script)
+  spec var suspended_with = SpecMap<Run, (Bool, Bool)>()
+  spec var is_as_it_was = true
+  for call in calls {
+    match call {
+      :request(mission, urgency, origin) => {
+        _run = machine.request(mission, urgency, origin) catch _ { continue }
+      }
+      :next => {
+        event = machine.next()
+        if event is some(:command(command)) {
+          drone.obey(command) catch _ { break }
+        }
+
+        spec state = (drone.is_flying, drone.is_camera_on)
+        if event is some(:suspended(_run)) {
+          spec suspended_with = suspended_with.with_entry(_run, state)
+        }
+
+        if event is some(:resumed(_run)) {
+          spec is_as_it_was = is_as_it_was and suspended_with.get(_run) == state
+        }
+      }
+    }
+  }
+
+  proof_only(is_as_it_was)
 }
 
 // A machine may only panic in `next_id`, and that doesn't while there's a 32-bit id left.

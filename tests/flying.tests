@@ -1,0 +1,96 @@
+// Offers a script scopes and steps of every kind, whether or not it should accept them, and has a
+// drone fly those that it does. The scripts are small, so that many missions can be flown alone.
+import missions {
+  Action, Drone, Machine, MissionId, Point, RoutineId, Run, Scope, ScopeId, Script, Step,
+}
+import random { Rng }
+import ./worlds { Request, World }
+
+// No flight here is long enough to use it up.
+const full_charge = u32.max_value()
+
+// Each action, and one that undoes it.
+const pairs: [(Action, Action); 7] = [
+  (:take_off, :land),
+  (:land, :take_off),
+  (:start_camera, :stop_camera),
+  (:stop_camera, :start_camera),
+  (:fly_to(Point { east: 1 }), :fly_to(Point {})),
+  (:photograph(Point {}), :photograph(Point {})),
+  (:swap_battery, :swap_battery),
+]
+
+fn any_pair(edit rng: Rng) -> (Action, Action) { pairs[rng.below(pairs.size)] }
+
+// Most exit routines undo the entry, and the rest do anything.
+fn any_scope(edit rng: Rng) -> Scope {
+  actions = List.filled_by(rng.below(3), _ => any_pair(edit rng))
+  exit = if rng.below(3) == 0 {
+    List.filled_by(rng.below(3), _ => any_pair(edit rng).0)
+  } else {
+    actions.reversed().map(pair => pair.1)
+  }
+
+  Scope { name: "", entry: actions.map(pair => pair.0), exit }
+}
+
+fn any_steps(edit rng: Rng, scopes: [ScopeId], routines: [RoutineId]) -> List<Step> {
+  List.filled_by(1 + rng.below(2), _ => {
+    routine = routines[rng.below(routines.size)]
+    match rng.below(5) {
+      0 | 1 => Step.act(any_pair(edit rng).0)
+      2 => :repeat(u32(rng.below(3)), Point { north: 1 }, routine)
+      else => :inside(List.filled_by(rng.below(4), _ => scopes[rng.below(scopes.size)]), routine)
+    }
+  })
+}
+
+fn can_fly_alone(script: Script, mission: MissionId) -> Bool {
+  var machine = Machine.new(script), drone = Drone.new(full_charge)
+  machine.request(mission) catch _ { panic("the mission was just added") }
+  while machine.next_command() is some(command) {
+    drone.obey(command) catch _ { return false }
+  }
+
+  true
+}
+
+fn world_of_missions_that_fly_alone(edit rng: Rng) -> World {
+  var script = Script.new(), routines: List<RoutineId> = [script.add_routine([])]
+  var scopes: List<ScopeId> = [
+    script.add_scope(Scope { name: "flight", entry: [:take_off], exit: [:land] }),
+    script.add_scope(Scope { name: "camera", entry: [:start_camera], exit: [:stop_camera] }),
+  ]
+
+  for _ in 0..3 { scopes.push(script.add_scope(any_scope(edit rng))) }
+  for _ in 0..8 {
+    routine = script.add_routine(any_steps(edit rng, scopes, routines)) catch _ { continue }
+    routines.push(routine)
+  }
+
+  var schedule = List.filled(60, List<Request>())
+  for _ in 0..60 {
+    mission = script.add_mission("", any_steps(edit rng, scopes, routines)) catch _ { continue }
+    if can_fly_alone(script, mission) {
+      time = rng.below(schedule.size)
+
+      // Later requests tend to be more urgent, so most of them interrupt.
+      schedule[time].push(Request { mission, urgency: time + rng.below(20), origin: Point {} })
+    }
+  }
+
+  World { script, schedule }
+}
+
+test "missions that fly alone can interrupt one another, and resume as they were" (seed: u32) {
+  var rng = random.new(u64(seed))
+  for _ in 0..10 {
+    var drone = Drone.new(full_charge), saved = Map<Run, (Bool, Bool)>()
+    for event in world_of_missions_that_fly_alone(edit rng).fly() {
+      state = (drone.is_flying, drone.is_camera_on)
+      if event is some(:command(command)) { expect drone.obey(command) succeeds }
+      if event is some(:suspended(run)) { saved[run] = state }
+      if event is some(:resumed(run)) { expect saved.swap_remove(run) == state }
+    }
+  }
+}
