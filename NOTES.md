@@ -1,9 +1,6 @@
 # Notes
 
 ## Open questions
-- **Is it a setting that the camera is on, or that the drone is flying?** Here it isn't. A switch
-  only runs scopes' routines, so if either mission starts or stops the camera in its own steps, a
-  survey can resume with it off. Such steps could be refused, or the machine could track the two.
 - **Should a switch go straight from one height to the next?** Here each exit puts its settings back
   before the next entry. So from a scope at 100 m to one at 120 m, the drone is first sent to the
   height outside both, which by default is 30 m. It could skip a value that no action uses.
@@ -34,6 +31,10 @@
 6. A switch costs only the scopes that differ, however deep the shared scopes or the saved stack.
    It never goes through all the waiting missions.
 7. A mission that has been accepted doesn't fail in flight on an offset or an id.
+8. So long as the drone has obeyed every command, a mission resumes with the camera on or off, and
+   the drone in the air or on the ground, just as when it was suspended.
+9. If a new drone can fly each mission alone, then however they interrupt one another, it never
+   refuses a command for any reason but its charge.
 
 ## Other rules
 - Missions of equal urgency fly in the order of their requests, and a suspended one keeps its place.
@@ -48,5 +49,6 @@
 - A routine can only call earlier ones, so there's no recursion. A machine's script is fixed.
 - A routine or request is refused if its offsets could pass 2,147,483,647 m. They're added up
   without their signs, each along its longer axis.
+- If several steps are at fault, the first of them gives the reason for the refusal.
 - An id that's out of range for the script is refused. One from another script that happens to be in
   range isn't noticed.

@@ -77,8 +77,19 @@ The machine does no input or output, and assumes that each command is done befor
 next. Two missions share a scope if they reach it through the same scopes in the same order.
 NOTES.md has the finer rules.
 
-Take off, land, and start or stop the camera in a scope's routines, as above. If a mission does so
-in its own steps, a switch neither undoes nor redoes it, and a survey can resume with the camera off.
+Only a scope may take off, land, or start or stop the camera, because a switch undoes and redoes
+nothing but scopes. Steps may fly, photograph and swap the battery. Taken together, a scope's two
+routines need as many take-offs as landings, and as many camera starts as stops. Only the counts
+matter, so a scope may land on entry and take off on exit, or do both in one routine.
+
+The three `add_` calls and `request` fail with a `Refusal`. That changes nothing, and uses up no id.
+
+| Refusal | Why |
+|-|-|
+| `:needs_scope` | A step takes off, lands, or starts or stops the camera. |
+| `:unbalanced_scope` | The scope doesn't leave flight and the camera as it found them. |
+| `:too_far` | The offsets could pass 2,147,483,647 m. |
+| `:unknown_id` | An id is out of range for the script. |
 
 ## What a switch costs
 

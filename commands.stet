@@ -39,6 +39,11 @@ internal spec fn Action.extent(self) -> Int {
   if self is :fly_to(point) | :photograph(point) { point.extent() } else { 0 }
 }
 
+// Whether the action leaves flight and the camera as they are.
+internal spec fn Action.is_neutral(self) -> Bool {
+  self is :fly_to(_) | :photograph(_) | :swap_battery
+}
+
 internal fn Point.plus(self, other: Point) -> Point {
   Point { east: @east + other.east, north: @north + other.north }
 }

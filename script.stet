@@ -10,7 +10,9 @@ pub type RoutineId = index of Script.routines
 pub type MissionId = index of Script.missions
 
 // The settings hold from before the entry routine until after the exit routine. Missions share a
-// scope wherever they are, so the points in those two routines are measured from (0, 0).
+// scope wherever they are, so the points in those two routines are measured from (0, 0). Between
+// them, the routines have to land as often as they take off, and stop the camera as often as they
+// start it.
 pub data Scope {
   name: Text,
   entry: List<Action> = [],
@@ -19,6 +21,7 @@ pub data Scope {
 }
 
 pub type Step =
+  // Flies, photographs or swaps the battery. The rest is for scopes, which a switch can undo.
   // The action's point is measured from the routine's origin, which is its caller's.
   | act(Action)
   | call(RoutineId)
@@ -27,13 +30,15 @@ pub type Step =
   // Calls the routine this many times, and moves its origin by the Point after each.
   | repeat(u32, Point, RoutineId)
 
-pub type Refusal = unknown_id | too_far
+pub type Refusal = unknown_id | too_far | needs_scope | unbalanced_scope
 
 Refusal is Shown {
   fn text(self) -> Text {
     match self {
       :unknown_id => "the id isn't from this script"
       :too_far => "the offsets add up to more than {max_reach} m"
+      :needs_scope => "only a scope may take off, land, or start or stop the camera"
+      :unbalanced_scope => "the scope doesn't leave flight and the camera as it found them"
     }
   }
 }
@@ -110,7 +115,11 @@ spec fn Script.extent_of(self, step: Step) -> Int {
 }
 
 pub spec fn Script.accepts(self, steps: [Step]) -> Bool {
-  every step in steps { @knows(step) and @extent_of(step) <= max_reach }
+  every step in steps { @accepts_step(step) }
+}
+
+spec fn Script.accepts_step(self, step: Step) -> Bool {
+  @knows(step) and @extent_of(step) <= max_reach and if step is :act(action) { action.is_neutral() }
 }
 
 // Whether `reach` is that of the furthest step, or 0 if there are none.
@@ -134,9 +143,24 @@ pub spec fn Script.settings_in(self, open: [ScopeId]) -> Settings {
   outer.overridden_by(scope.settings)
 }
 
-pub fn Script.add_scope(edit self, take scope: Scope) -> ScopeId {
-  claim @scopes == old @scopes + [scope] and Int(result) == old @scopes.size
+fn Scope.count_of(self, action: Action) -> Int {
+  claim result == (@entry + @exit).count_of(action)
 
+  @entry.count(other => other == action) + @exit.count(other => other == action)
+}
+
+fn Scope.is_balanced(self) -> Bool {
+  @count_of(:take_off) == @count_of(:land) and @count_of(:start_camera) == @count_of(:stop_camera)
+}
+
+pub fn Script.add_scope(edit self, take scope: Scope) -> ScopeId fails Refusal {
+  claim succeeds == scope.is_balanced()
+  claim if fails { identical(self, old self) }
+  claim if succeeds {
+    @scopes == old @scopes + [scope] and Int(result) == old @scopes.size
+  }
+
+  if not scope.is_balanced() { fail :unbalanced_scope }
   @scopes.push(scope)
   ScopeId(@scopes.size - 1)
 }
@@ -181,7 +205,7 @@ fn Script.compile(edit self, steps: [Step]) -> Routine fails Refusal {
 
   var reach: Reach = 0
   for done, step in steps {
-    invariant every i in 0..done { @knows(steps[i]) and @extent_of(steps[i]) <= reach }
+    invariant every i in 0..done { @accepts_step(steps[i]) and @extent_of(steps[i]) <= reach }
 
     reach = max(reach, @checked_reach(step))
   }
@@ -231,14 +255,16 @@ fn Script.add_code(edit self, body: [Instruction], _reach: Reach) -> u32 {
   address
 }
 
-// Checking ids and offsets here means that no mission can fail on one in flight.
+// Checking ids and offsets here means that no mission can fail on one in flight. Every reason to
+// refuse a step is checked in this one place, so the first step that's at fault gives the reason.
 fn Script.checked_reach(self, step: Step) -> Reach fails Refusal {
-  claim succeeds == (@knows(step) and @extent_of(step) <= max_reach)
+  claim succeeds == @accepts_step(step)
   claim if succeeds { result == @extent_of(step) }
 
   match step {
     :act(:fly_to(point) | :photograph(point)) => extended_reach(0, point, 1)
-    :act(:take_off | :land | :start_camera | :stop_camera | :swap_battery) => 0
+    :act(:swap_battery) => 0
+    :act(:take_off | :land | :start_camera | :stop_camera) => fail :needs_scope
     :call(routine) => @reach_of(routine)
     :repeat(times, shift, routine) => extended_reach(@reach_of(routine), shift, max(times, 1) - 1)
     :inside(scopes, routine) => {

@@ -49,3 +49,7 @@ test "offsets may add up to the largest coordinate, and no further" {
 
 expect "{Refusal.unknown_id}" == "the id isn't from this script"
 expect "{Refusal.too_far}" == "the offsets add up to more than 2147483647 m"
+expect "{Refusal.needs_scope}" == "only a scope may take off, land, or start or stop the camera"
+
+expect "{Refusal.unbalanced_scope}"
+  == "the scope doesn't leave flight and the camera as it found them"

@@ -1,5 +1,5 @@
 // Only scopes may change flight and the camera, and each has to leave them as it found them.
-import missions { Drone, Machine, MissionId, Point, Refusal, RoutineId, Scope, ScopeId, Script }
+import missions { Drone, Machine, MissionId, Point, RoutineId, Scope, ScopeId, Script }
 
 data Field { script: Script, flight: ScopeId, camera: ScopeId, photo: RoutineId, row: RoutineId }
 
@@ -59,7 +59,7 @@ fn fly_survey_that_takes_off() -> Drone {
   field.fly(survey, field.script.add_mission("", [:act(:swap_battery)]))
 }
 
-expect fly_look_that_stops_the_camera() fails Refusal(_)
-expect fly_survey_that_starts_the_camera() fails Refusal(_)
-expect fly_scope_that_leaves_the_camera_off() fails Refusal(_)
-expect fly_survey_that_takes_off() fails Refusal(_)
+expect fly_look_that_stops_the_camera() fails :needs_scope
+expect fly_survey_that_starts_the_camera() fails :needs_scope
+expect fly_scope_that_leaves_the_camera_off() fails :unbalanced_scope
+expect fly_survey_that_takes_off() fails :needs_scope

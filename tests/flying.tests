@@ -62,7 +62,11 @@ fn world_of_missions_that_fly_alone(edit rng: Rng) -> World {
     script.add_scope(Scope { name: "camera", entry: [:start_camera], exit: [:stop_camera] }),
   ]
 
-  for _ in 0..3 { scopes.push(script.add_scope(any_scope(edit rng))) }
+  for _ in 0..3 {
+    scope = script.add_scope(any_scope(edit rng)) catch _ { continue }
+    scopes.push(scope)
+  }
+
   for _ in 0..8 {
     routine = script.add_routine(any_steps(edit rng, scopes, routines)) catch _ { continue }
     routines.push(routine)
