@@ -83,7 +83,7 @@ internal fn CallStack.step(
 
   // The mission opens one scope, or stays where it is, or returns out of some.
   claim tree.is_child(top.node, old top.node) or tree.is_inside(old top.node, top.node)
-  claim if result is not none { top.node == old top.node }
+  claim if result is some(action) { top.node == old top.node and action.is_neutral() }
 
   // It leaves alone the frames that missions start with, and those of the missions under it.
   claim if (old self).can_start_all(script, old tree) { @can_start_all(script, tree) }

@@ -154,7 +154,8 @@ internal spec fn Observer.candidates(self) -> SpecMap<Run, Plan> {
 }
 
 // Whether the latest actions are `routine`, sent with the settings of `scopes`. Any others since
-// the last news have to be a running mission's own, sent with the settings of the open scopes.
+// the last news have to be a running mission's own, sent with the settings of the open scopes,
+// and have to leave flight and the camera alone.
 internal spec fn Observer.has_sent(
   self,
   routine: [Action],
@@ -164,7 +165,7 @@ internal spec fn Observer.has_sent(
   own = @sent.size - routine.size
   (own == 0 or (own > 0 and @running is not none)) and every i, sent in @sent {
     if i < own {
-      sent.settings == script.settings_in(@open)
+      sent.action.is_neutral() and sent.settings == script.settings_in(@open)
     } else {
       sent.action == routine[i - own] and sent.settings == script.settings_in(scopes)
     }

@@ -1,12 +1,14 @@
 // The claims about a machine's whole life. Nothing calls this: it's here to be proved.
 
-import ./commands { Point }
+part proofs/proved
+
+import ./commands { Action, Point }
 import ./drone { Drone }
-import ./events { Run }
+import ./events { Event, Run }
 import ./machine { Machine }
 import ./observer { Observer }
 import ./scope_tree { next_id }
-import ./script { MissionId, Script }
+import ./script { MissionId, ScopeId, Script }
 
 pub type Call = request(MissionId, Int, Point) | next
 
@@ -50,10 +52,17 @@ pub fn every_mission_resumes_as_it_was(
   var machine = Machine.new(script)
   spec var suspended_with = SpecMap<Run, (Bool, Bool)>()
   spec var is_as_it_was = true
+  spec var observer = Observer { settings: script.defaults }
+  spec start = (drone.is_flying, drone.is_camera_on)
   for call in calls {
+    invariant is_as_it_was and machine.flies(script) and machine.agrees_with(observer)
+    invariant follows(observer, script, start, (drone.is_flying, drone.is_camera_on))
+    invariant remembers(observer, script, start, suspended_with)
+
     match call {
       :request(mission, urgency, origin) => {
         _run = machine.request(mission, urgency, origin) catch _ { continue }
+        spec observer = observer.after_request(_run, urgency, machine.first_scopes(mission))
       }
       :next => {
         event = machine.next()
@@ -69,6 +78,10 @@ pub fn every_mission_resumes_as_it_was(
         if event is some(:resumed(_run)) {
           spec is_as_it_was = is_as_it_was and suspended_with.get(_run) == state
         }
+
+        proof only_actions_change_the_level(observer, event, script, :flight)
+        proof only_actions_change_the_level(observer, event, script, :camera)
+        spec observer = observer.after(event)
       }
     }
   }

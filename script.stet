@@ -68,6 +68,7 @@ pub type Script {
   // For each instruction, the reach of the routine that it's in.
   internal readonly reaches: ProofOnly<List<Reach>> = proof_only([]),
 }
+  claim every scope in @scopes { scope.is_balanced() }
   claim @reaches.size == @code.size and @code.size <= u32.max_value()
   claim every at, instruction in @code { @is_safe(instruction, @reaches[at]) }
   claim every at, instruction in @code {
@@ -84,10 +85,11 @@ pub type Script {
       and (old @missions).is_prefix_of(@missions)
   }
 
-// Whether the instruction names only what's in the script, and visits no point beyond `reach`.
+// Whether the instruction names only what's in the script, visits no point beyond `reach`, and
+// leaves flight and the camera to the scopes.
 internal spec fn Script.is_safe(self, instruction: Instruction, reach: Int) -> Bool {
   match instruction {
-    :act(action) => action.extent() <= reach
+    :act(action) => action.extent() <= reach and action.is_neutral()
     :open(scope) => Int(scope) < @scopes.size
     :call(call) => call.address < @reaches.size
       and @reaches[call.address] + call.shift.extent() * max(call.times - 1, 0) <= reach
@@ -220,7 +222,7 @@ fn Script.compile(edit self, steps: [Step]) -> Routine fails Refusal {
 }
 
 fn Script.compile_step(edit self, step: Step) -> Instruction {
-  proved require @knows(step)
+  proved require @accepts_step(step)
 
   claim @is_safe(result, (old self).extent_of(step))
   claim (old @reaches).is_prefix_of(@reaches)

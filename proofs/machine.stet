@@ -111,6 +111,7 @@ spec fn Machine.keeps_the_rules(self, earlier: Machine, event: Event?) -> Bool {
 
 proof fn own_action_keeps_the_rules(earlier: Machine, now: Machine, action: Action) {
   require now.is_running, not now.winder.is_crossing(), now.flies(earlier.script)
+  require action.is_neutral()
   require every observer: Observer {
     if earlier.agrees_with(observer) { now.agrees_with(observer) }
   }

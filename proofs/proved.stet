@@ -1,0 +1,71 @@
+// Why a mission resumes as it was: between routines, flight and the camera depend only on which
+// scopes are open, and a mission resumes in the scopes that it was suspended in.
+
+part of proved
+
+// A toggle's level is how many more times it has been turned on than off.
+table Toggle | on: Action    | off: Action {
+  flight     | :take_off     | :land
+  camera     | :start_camera | :stop_camera
+}
+
+// Whether the drone is flying, and whether its camera is on.
+type State = (Bool, Bool)
+
+spec fn Toggle.level_after(self, actions: [Action]) -> Int {
+  actions.count_of(@on) - actions.count_of(@off)
+}
+
+spec fn Toggle.level_in(self, open: [ScopeId], script: Script) -> Int {
+  innermost = open.last() else return 0
+  outer = open[..open.size - 1]
+  level = @level_in(outer, script)
+  scope = script.scopes.get(Int(innermost)) else return level
+  if outer.has(innermost) { level } else { level + @level_after(scope.entry) }
+}
+
+spec fn Toggle.level_seen_by(self, observer: Observer, script: Script) -> Int {
+  @level_in(observer.open, script) + @level_after(observer.sent.map(sent => sent.action))
+}
+
+spec fn Toggle.level_between(self, start: State, now: State) -> Int {
+  match self {
+    :flight => Int(now.0) - Int(start.0)
+    :camera => Int(now.1) - Int(start.1)
+  }
+}
+
+// Whether the drone's state is the one that the events so far lead to.
+spec fn follows(observer: Observer, script: Script, start: State, now: State) -> Bool {
+  Toggle.flight.level_between(start, now) == Toggle.flight.level_seen_by(observer, script)
+    and Toggle.camera.level_between(start, now) == Toggle.camera.level_seen_by(observer, script)
+}
+
+// Whether each run that has been suspended was then in the state that its scopes lead to.
+spec fn remembers(
+  observer: Observer,
+  script: Script,
+  start: State,
+  states: SpecMap<Run, State>,
+) -> Bool {
+  every run, plan in observer.unfinished {
+    plan.suspended_with is none
+      or (states.get(run) is some(state)
+        and Toggle.flight.level_between(start, state) == Toggle.flight.level_in(plan.scopes, script)
+        and Toggle.camera.level_between(start, state)
+          == Toggle.camera.level_in(plan.scopes, script))
+  }
+}
+
+proof fn only_actions_change_the_level(
+  observer: Observer,
+  event: Event?,
+  script: Script,
+  toggle: Toggle,
+) {
+  require observer.allows(event, script)
+
+  spec change = if event is some(:command(:act(action))) { toggle.level_after([action]) } else { 0 }
+  claim toggle.level_seen_by(observer.after(event), script)
+    == toggle.level_seen_by(observer, script) + change
+}
