@@ -1,5 +1,5 @@
 // Offers a script scopes and steps of every kind, whether or not it should accept them, and has a
-// drone fly those that it does. The scripts are small, so that many missions can be flown alone.
+// drone fly those that it does.
 import missions {
   Action, Drone, Machine, MissionId, Point, RoutineId, Run, Scope, ScopeId, Script, Step,
 }
@@ -34,15 +34,17 @@ fn any_scope(edit rng: Rng) -> Scope {
   Scope { name: "", entry: actions.map(pair => pair.0), exit }
 }
 
-fn any_steps(edit rng: Rng, scopes: [ScopeId], routines: [RoutineId]) -> List<Step> {
-  List.filled_by(1 + rng.below(2), _ => {
-    routine = routines[rng.below(routines.size)]
-    match rng.below(5) {
-      0 | 1 => Step.act(any_pair(edit rng).0)
-      2 => :repeat(u32(rng.below(3)), Point { north: 1 }, routine)
-      else => :inside(List.filled_by(rng.below(4), _ => scopes[rng.below(scopes.size)]), routine)
-    }
-  })
+fn any_nesting(edit rng: Rng, scopes: [ScopeId]) -> List<ScopeId> {
+  List.filled_by(rng.below(5), _ => scopes[rng.below(scopes.size)])
+}
+
+fn any_step(edit rng: Rng, scopes: [ScopeId], routines: [RoutineId]) -> Step {
+  routine = routines[rng.below(routines.size)]
+  match rng.below(5) {
+    0..=2 => :act(any_pair(edit rng).0)
+    3 => :repeat(u32(rng.below(3)), Point { north: 1 }, routine)
+    else => :inside(any_nesting(edit rng, scopes), routine)
+  }
 }
 
 fn can_fly_alone(script: Script, mission: MissionId) -> Bool {
@@ -68,18 +70,28 @@ fn world_of_missions_that_fly_alone(edit rng: Rng) -> World {
   }
 
   for _ in 0..8 {
-    routine = script.add_routine(any_steps(edit rng, scopes, routines)) catch _ { continue }
+    steps = List.filled_by(1 + rng.below(2), _ => any_step(edit rng, scopes, routines))
+    routine = script.add_routine(steps) catch _ { continue }
     routines.push(routine)
   }
 
-  var schedule = List.filled(60, List<Request>())
-  for _ in 0..60 {
-    mission = script.add_mission("", any_steps(edit rng, scopes, routines)) catch _ { continue }
-    if can_fly_alone(script, mission) {
-      time = rng.below(schedule.size)
+  // Few long missions would fly if they were drawn whole, so each one adds to the last that flew.
+  var schedule = List.filled(600, List<Request>())
+  for _ in 0..8 {
+    nesting = any_nesting(edit rng, scopes)
+    var steps = List<Step>()
+    for _ in 0..12 {
+      longer = steps + List.filled_by(1 + rng.below(2), _ => any_step(edit rng, scopes, routines))
+      body = script.add_routine(longer) catch _ { continue }
+      mission = script.add_mission("", [:inside(nesting, body)])
+      if not can_fly_alone(script, mission) { continue }
+      steps = longer
 
       // Later requests tend to be more urgent, so most of them interrupt.
-      schedule[time].push(Request { mission, urgency: time + rng.below(20), origin: Point {} })
+      for _ in 0..2 * steps.size {
+        time = rng.below(schedule.size)
+        schedule[time].push(Request { mission, urgency: time + rng.below(20), origin: Point {} })
+      }
     }
   }
 
