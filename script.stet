@@ -156,7 +156,11 @@ fn Scope.is_balanced(self) -> Bool {
 }
 
 pub fn Script.add_scope(edit self, take scope: Scope) -> ScopeId fails Refusal {
-  claim succeeds == scope.is_balanced()
+  spec actions = (old scope).entry + (old scope).exit
+  claim succeeds
+    == (actions.count_of(:take_off) == actions.count_of(:land)
+      and actions.count_of(:start_camera) == actions.count_of(:stop_camera))
+
   claim if fails { identical(self, old self) }
   claim if succeeds {
     @scopes == old @scopes + [scope] and Int(result) == old @scopes.size
