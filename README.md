@@ -15,7 +15,7 @@ fn main() {
   flight = script.add_scope(Scope {
     name: "flight",
     entry: [:take_off, :start_camera],
-    exit: [:stop_camera, :land],
+    exit: [:stop_camera, :fly_to(Point {}), :land],
   })
 
   high = script.add_scope(Scope { name: "high", settings: [:height(60)] })
@@ -53,6 +53,7 @@ height 60 m
 photograph (50, 0)
 height 30 m
 stop camera
+fly to (0, 0)
 land
 ```
 
@@ -82,6 +83,10 @@ nothing but scopes. Steps may fly, photograph and swap the battery. Taken togeth
 routines need as many take-offs as landings, and as many camera starts as stops. Only the counts
 matter, so a scope may land on entry and take off on exit, or do both in one routine.
 
+A switch doesn't restore the drone's position, so the flight home belongs in the exit routine that
+lands, as above. If a step flies home, an interruption after it can leave the drone to land
+elsewhere.
+
 The three `add_` calls and `request` fail with a `Refusal`. That changes nothing, and uses up no id.
 
 | Refusal | Why |
@@ -90,6 +95,9 @@ The three `add_` calls and `request` fail with a `Refusal`. That changes nothing
 | `:unbalanced_scope` | The scope doesn't leave flight and the camera as it found them. |
 | `:too_far` | The offsets could pass 2,147,483,647 m. |
 | `:unknown_id` | An id is out of range for the script. |
+
+If several steps are at fault, the first of them gives the reason. An id from another script isn't
+caught when it's in range, and names whatever has that number in this one.
 
 ## What a switch costs
 
@@ -120,7 +128,7 @@ routines that each call the one before in two different scopes come to 420 MB.
 ## What's proved, and what's tested
 
 These are proved of the events from `next`, for any script and any requests at any times.
-observer.stet states them, and proved.stet claims them.
+observer.stet and proved.stet state them.
 - **Entries and exits alternate** for every scope, and the innermost is closed first. When `next`
   returns none, every accepted request has been reported finished and every scope has been exited.
 - **Shared scopes are left alone.** A switch only exits scopes that the most urgent mission doesn't
@@ -128,6 +136,9 @@ observer.stet states them, and proved.stet claims them.
   before each entry or exit began. It's only tested that a mission begins in its first scopes and
   finishes in its last, which is what leaves them for a switch to share.
 - **A resumed mission has the settings and the scopes that it was suspended with.**
+- **It also has flight and the camera as they were.** So long as the drone has obeyed every command,
+  it's in the air or on the ground, with its camera on or off, just as when the mission was
+  suspended.
 - **Routines are sent whole.** News of an entry or exit follows all of its routine, in order, and a
   switch sends no other action.
 - **The settings are the script's.** At every action and piece of news, the commands so far add up
@@ -143,8 +154,11 @@ These are proved of single calls:
 - `next_command` returns the first command that `next` gives, and only returns none if `next` does.
 - `Machine.new` and `next` never panic, so an accepted mission can't fail in flight on an offset or
   an id. That leaves out running out of memory, or having 2^32 nestings of scopes or saved calls.
-- A routine, mission or request is accepted exactly when its ids and offsets are in range. A refused
-  one changes nothing. The id that's returned is that of the scope, routine or mission just added.
+- A routine, mission or request is accepted exactly when its ids and offsets are in range, and no
+  step takes off, lands, or starts or stops the camera. Whatever is refused changes nothing, and
+  that includes a scope. The id that's returned is that of the scope, routine or mission just added.
+- A scope is accepted exactly when its routines have as many take-offs as landings, and as many
+  camera starts as stops.
 - The search for a shared ancestor finds the deepest, and its loop runs once for each scope that
   differs.
 - The drone starts with the settings that it's given, no action changes one, and a photo records
@@ -158,9 +172,12 @@ These are only tested:
   or moved, and that it ends. Also that an entry or exit sends just the settings that it changes,
   with no other values on the way. On random scripts and interruptions, every event is compared with
   a slow, plain machine's.
+- That if a new drone can fly each mission alone, it only refuses a command for its charge, however
+  they interrupt one another. Random scripts of such missions are flown on a drone.
 - The cost of a whole switch. test/switch_cost.sh fails if the time for each scope that differs grows
   tenfold with many shared scopes, saved calls, scopes that differ, or queued or suspended missions.
-- The words for events and failures, and which fault the drone gives when it refuses an action.
+- The words for events and failures, which reason a refusal gives, and which fault the drone gives
+  when it refuses an action.
 
 These are checked at run time, and panic: a script that outgrows its 32-bit ids, 2^63 requests, and
 an event given to `describe` with an id that isn't in the script.
