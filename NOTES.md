@@ -4,28 +4,44 @@
 None.
 
 ## Rules that must always hold
-1. A scope is never entered twice without an exit between, nor exited without an entry. When no
-   mission is left, every scope has been exited.
+1. A scope is never entered twice without an exit between, nor exited without an entry. Whenever the
+   machine has no next event, every scope has been exited.
 2. A switch exits the old mission's scopes from the inside out, and enters the new one's from the
    outside in. It leaves the scopes that they share alone.
-3. An entry or exit routine is never cut short. A more urgent mission takes over when it ends.
+3. An entry or exit routine is never cut short. Requests and controls take effect when it ends.
 4. A resumed mission has exactly the settings that it had before.
-5. An interrupted mission goes on where it stopped. No action is lost or repeated, and no point that
-   an action names is moved.
-6. A switch costs only the scopes that differ, however deep the shared scopes or the saved stack.
-   Choosing the next mission may also cost the logarithm of the number waiting, and a switch that's
-   interrupted may have paid for its whole plan.
+5. However runs are interrupted, canceled, held or reordered, each takes its own actions in order,
+   with none lost, repeated or moved, until it finishes or is canceled. It takes none while it's
+   held, or after it's canceled.
+6. A switch costs only the scopes that differ, however deep the shared scopes or the saved stack, and
+   in whatever order runs resume. Choosing the next mission may also cost the logarithm of the number
+   waiting, and a switch that's interrupted may have paid for its whole plan.
 7. A mission that has been accepted doesn't fail in flight on an offset or an id.
 8. So long as the drone has obeyed every command, a mission resumes with the camera on or off, and
    the drone in the air or on the ground, just as when it was suspended.
 9. If a new drone can fly each mission alone, then however they interrupt one another, it never
    refuses a command for any reason but its charge.
+10. Whenever the machine has no next event, each accepted run is either still held or has been
+    reported over exactly once, as finished or as canceled.
+11. A control may cost the logarithm of the number of runs, on average, and canceling may also pay to
+    free the run's saved calls.
+12. Memory doesn't grow with the number of runs reported over, even while others stay held.
 
 ## Other rules
 - Missions of equal urgency fly in the order of their requests, and a suspended one keeps its place.
+  One that's released or given a different urgency goes behind its equals, even if it's running.
 - A switch can itself be interrupted between two routines. The next one starts from there.
 - A mission resumes in all the scopes that it was suspended in, even if its next step closes them.
-- A running mission that has nothing left to do finishes, even if a more urgent one is waiting.
+- A running mission that has nothing left to do finishes, even if it's held or outranked. If it's
+  canceled first, it's reported as canceled.
+- A running mission is only suspended if it's still held or outranked when the machine next chooses.
+- News of a cancellation comes next, or straight after the news of an entry or exit that has sent a
+  command. Several come in the order that they were canceled. No new entry begins for a canceled run.
+- Holding a held run, releasing one that isn't held, or giving a run its present urgency changes
+  nothing. A held run stays held when its urgency changes.
+- The controls refuse a run that has been canceled or reported finished, or that the machine never
+  returned. The list has all the others: first those not held, in the order that they'd be chosen,
+  and then the held ones by number.
 - The scopes that a mission begins and ends in can be shared with the missions before and after it.
   One that it closes partway through is really exited, even if a suspended mission has it open.
 - A scope that two missions nest differently isn't shared, so a switch exits it and enters it again.
