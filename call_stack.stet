@@ -1,15 +1,14 @@
-// Runs a mission's instructions, and keeps the stacks of all the missions that have begun.
+// Runs a mission's instructions.
 //
-// A frame links to its caller's, so the top frame is a whole continuation, and saving a stack of
-// any depth means keeping that one frame.
+// Each run has a stack of its own, so runs can go on in any order, and saving a stack of any depth
+// is one move. The calls that a mission begins with are made once, in a stack that's called its
+// start, and its runs read those frames from there.
 
 part proofs/call_stack
 
 import ./commands { Action, Point }
 import ./scope_tree { NodeId, ScopeTree, next_id, root }
 import ./script { Call, MissionId, Script, max_reach }
-
-type FrameId = index of CallStack.frames
 
 internal type Frame {
   // The scopes that the mission has open.
@@ -19,118 +18,113 @@ internal type Frame {
   round: u32 = 0,
   // From the mission's origin to the routine's.
   offset: Point = Point {},
-  caller: FrameId? = none,
 }
 
-// One list holds every mission's frames, because an interruption always ends before the mission
-// that it interrupted goes on. The frames under each mission's start come first, and are never
-// popped.
 internal type CallStack {
-  frames: List<Frame> = [],
-  permanent_frames: Size = 0,
-  internal readonly starts: SideTable<MissionId, Frame> = SideTable.new(),
+  internal readonly top: Frame,
+  // Outermost first.
+  callers: List<Frame> = [],
+  // How many of the start's callers are still under those.
+  inherited: Size = 0,
 }
-  claim @permanent_frames <= @frames.size
 
 // Makes the calls and opens the scopes that each mission begins with, once and ahead of time, so
 // that starting a mission needn't pass through the scopes that it shares with another.
-internal fn CallStack.new(script: Script, edit tree: ScopeTree) -> CallStack {
+internal fn starts_of(script: Script, edit tree: ScopeTree) -> SideTable<MissionId, CallStack> {
   proved require tree.agrees_with(script)
 
-  claim tree.agrees_with(script) and result.can_start_all(script, tree)
-  claim result.starts.items.size == script.missions.size
+  claim tree.agrees_with(script) and can_start_all(result.items, script, tree)
+  claim result.items.size == script.missions.size
 
-  var stack = CallStack {}
+  var starts = SideTable<MissionId, CallStack>.new()
   for done, mission in script.missions {
-    invariant stack.starts.items.size == done and stack.can_start_all(script, tree)
+    invariant starts.items.size == done and can_start_all(starts.items, script, tree)
 
-    var top = Frame { address: mission.routine.address }
-    while script.code[top.address] is :open(_) | :call(_) {
-      _ = stack.step(edit top, Point {}, script, edit tree)
+    empty = CallStack { top: Frame { address: mission.routine.address } }
+    var start = empty.new_run()
+    while script.code[start.top.address] is :open(_) | :call(_) {
+      _ = start.step(empty, Point {}, script, edit tree)
     }
 
-    stack.starts.push(top)
-    stack.permanent_frames = stack.frames.size
+    starts.push(start)
   }
 
-  stack
+  starts
 }
 
-internal fn CallStack.start_of(self, mission: MissionId) -> Frame { @starts[mission] }
+// The stack for a new run from this start.
+internal fn CallStack.new_run(self) -> CallStack {
+  CallStack { top: @top, inherited: @callers.size }
+}
 
 // A finished mission still has its last scopes open, since the next mission may share them.
-internal fn Frame.is_finished(self, script: Script) -> Bool {
-  @caller is none and script.code[@address] is :end
+internal fn CallStack.is_finished(self, script: Script) -> Bool {
+  @callers.is_empty() and @inherited == 0 and script.code[@top.address] is :end
 }
 
 // Runs one instruction of an unfinished mission, and returns its action if it has one.
 internal fn CallStack.step(
   edit self,
-  edit top: Frame,
+  start: CallStack,
   origin: Point,
   script: Script,
   edit tree: ScopeTree,
 ) -> Action? {
   proved require tree.agrees_with(script)
-  proved require @can_run(top, max_reach - origin.extent(), script, tree)
-  proved require not top.is_finished(script)
+  proved require @can_run(start, max_reach - origin.extent(), script, tree)
+  proved require not @is_finished(script)
 
   claim never panics except [next_id]
   claim tree.agrees_with(script) and tree.extends(old tree)
   claim every reach: Int {
-    if (old self).can_run(old top, reach, script, old tree) { @can_run(top, reach, script, tree) }
+    if (old self).can_run(start, reach, script, old tree) { @can_run(start, reach, script, tree) }
   }
 
   // The mission opens one scope, or stays where it is, or returns out of some.
-  claim tree.is_child(top.node, old top.node) or tree.is_inside(old top.node, top.node)
-  claim if result is some(action) { top.node == old top.node and action.is_neutral() }
+  claim tree.is_child(@top.node, old @top.node) or tree.is_inside(old @top.node, @top.node)
+  claim if result is some(action) { @top.node == old @top.node and action.is_neutral() }
 
-  // It leaves alone the frames that missions start with, and those of the missions under it.
-  claim if (old self).can_start_all(script, old tree) { @can_start_all(script, tree) }
-  claim every other: Frame {
-    if (old self).is_above(old top, other) { @is_above(top, other) and @keeps(old self, other) }
-  }
-
-  prove top.fits(max_reach - origin.extent(), script)
-  prove script.is_safe(script.code[top.address], script.reaches[top.address])
-  match script.code[top.address] {
+  prove @top.fits(max_reach - origin.extent(), script)
+  prove script.is_safe(script.code[@top.address], script.reaches[@top.address])
+  match script.code[@top.address] {
     :act(action) => {
-      top.address += 1
-      return action.moved_by(origin.plus(top.offset))
+      @top.address += 1
+      return action.moved_by(origin.plus(@top.offset))
     }
     :open(scope) => {
-      top.address += 1
-      top.node = tree.child(top.node, scope, script.scopes[scope].settings)
+      @top.address += 1
+      @top.node = tree.child(@top.node, scope, script.scopes[scope].settings)
     }
-    :call(call) => @call(edit top, call, script)
-    :end => {
-      caller = top.caller else panic("a finished mission isn't run")
-      top = @frames[caller]
-      if Int(caller) >= @permanent_frames { @frames.truncate(Int(caller)) }
-    }
+    :call(call) => @call(call, script)
+    :end => @return_to_caller(start)
   }
 
   none
 }
 
-fn CallStack.call(edit self, edit top: Frame, call: Call, script: Script) {
-  round = top.round
+fn CallStack.call(edit self, call: Call, script: Script) {
+  round = @top.round
   if round + 1 < call.times {
-    top.round += 1
+    @top.round += 1
   } else {
-    top.round = 0
-    top.address += 1
+    @top.round = 0
+    @top.address += 1
   }
 
   // A routine's last call pushes no frame. This is more than a saving: with no frame to return to,
   // a mission finishes without closing its last scopes.
-  if script.code[top.address] is not :end {
-    caller = FrameId(next_id(@frames.size))
-    @frames.push(top)
-    top.caller = caller
-  }
+  if script.code[@top.address] is not :end { @callers.push(@top) }
 
-  top.address = call.address
-  top.round = 0
-  top.offset = top.offset.plus(call.shift.times(round))
+  @top.address = call.address
+  @top.round = 0
+  @top.offset = @top.offset.plus(call.shift.times(round))
+}
+
+fn CallStack.return_to_caller(edit self, start: CallStack) {
+  if @callers.pop() is some(caller) {
+    @top = caller
+  } else {
+    @inherited -= 1
+    @top = start.callers[@inherited]
+  }
 }

@@ -1,24 +1,28 @@
 import ./script { Scope }
 
-type Rig { script: Script, tree: ScopeTree, stack: CallStack }
+// Its script has one mission.
+type Rig { script: Script, tree: ScopeTree, start: CallStack }
 
 fn Rig.new(take script: Script) -> Rig {
   var tree = ScopeTree.new(script.defaults)
-  stack = CallStack.new(script, edit tree)
-  Rig { script, tree, stack }
+  starts = starts_of(script, edit tree)
+  Rig { script, tree, start: starts[MissionId(0)] }
 }
 
 // Runs the mission until it finishes or has taken `limit` actions.
-fn Rig.run(edit self, edit top: Frame, origin: Point = Point {}, limit: Int = 100) -> List<Action> {
+fn Rig.run(
+  edit self,
+  edit stack: CallStack,
+  origin: Point = Point {},
+  limit: Int = 100,
+) -> List<Action> {
   var actions = List<Action>()
-  while actions.size < limit and not top.is_finished(@script) {
-    if @stack.step(edit top, origin, @script, edit @tree) is some(action) { actions.push(action) }
+  while actions.size < limit and not stack.is_finished(@script) {
+    if stack.step(@start, origin, @script, edit @tree) is some(action) { actions.push(action) }
   }
 
   actions
 }
-
-const grid = MissionId(0)
 
 fn grid_rig() -> Rig {
   var script = Script.new()
@@ -29,18 +33,23 @@ fn grid_rig() -> Rig {
 }
 
 test "repeats move the origin, and a call returns to its caller" {
-  var rig = grid_rig(), top = rig.stack.start_of(grid)
+  var rig = grid_rig(), stack = rig.start.new_run()
   places: List<(i32, i32)> = [(101, 0), (111, 0), (121, 0), (101, -5), (111, -5), (121, -5)]
   photos = places.map(((east, north)) => Action.photograph(Point { east, north }))
-  expect rig.run(edit top, Point { east: 100 }) == photos + [:swap_battery]
+  expect rig.run(edit stack, Point { east: 100 }) == photos + [:swap_battery]
 }
 
-test "a saved frame goes on after another run of the same mission" {
-  var rig = grid_rig(), first = rig.stack.start_of(grid), second = rig.stack.start_of(grid)
-  before = rig.run(edit first, limit: each(0..8))
-  whole = rig.run(edit second)
-  expect whole.size == 7 and before + rig.run(edit first) == whole
-  expect rig.stack.frames.size == rig.stack.permanent_frames
+test "two runs of a mission each go on where they stopped, in either order" {
+  var rig = grid_rig(), alone = rig.start.new_run()
+  whole = rig.run(edit alone)
+  expect whole.size == 7
+
+  var stacks = [rig.start.new_run(), rig.start.new_run()]
+  before = [rig.run(edit stacks[0], limit: each(0..8)), rig.run(edit stacks[1], limit: each(0..8))]
+  for i in each([0, 1], [1, 0]) {
+    expect before[i] + rig.run(edit stacks[i]) == whole
+    expect stacks[i].callers.is_empty()
+  }
 }
 
 test "a mission starts inside its first scopes, and finishes inside its last" {
@@ -48,23 +57,25 @@ test "a mission starts inside its first scopes, and finishes inside its last" {
   outer = script.add_scope(Scope { name: "outer" })
   inner = script.add_scope(Scope { name: "inner" })
   recharge = script.add_routine([:act(:swap_battery)])
-  mission = script.add_mission("", [:inside([outer, inner], recharge), :inside([inner], recharge)])
+  _ = script.add_mission("", [:inside([outer, inner], recharge), :inside([inner], recharge)])
 
-  var rig = Rig.new(script), top = rig.stack.start_of(mission)
+  var rig = Rig.new(script), stack = rig.start.new_run()
   outer_node = rig.tree.child(root, outer, [])
-  expect top.node == rig.tree.child(outer_node, inner, [])
-  expect rig.run(edit top) == [:swap_battery, :swap_battery]
-  expect top.node == rig.tree.child(root, inner, [])
+  expect stack.top.node == rig.tree.child(outer_node, inner, [])
+  expect rig.run(edit stack) == [:swap_battery, :swap_battery]
+  expect stack.top.node == rig.tree.child(root, inner, [])
 }
 
 test "the longest repeat ends after its last round" {
   var script = Script.new()
   recharge = script.add_routine([:act(:swap_battery)])
-  mission =
-    script.add_mission("", [:act(:fly_to(Point {})), :repeat(u32.max_value(), Point {}, recharge)])
+  _ = script.add_mission("", [
+    :act(:fly_to(Point {})),
+    :repeat(u32.max_value(), Point {}, recharge),
+  ])
 
-  var rig = Rig.new(script), top = rig.stack.start_of(mission)
-  expect rig.run(edit top, limit: 1) == [:fly_to(Point {})]
-  top.round = u32.max_value() - 2
-  expect rig.run(edit top) == [:swap_battery, :swap_battery]
+  var rig = Rig.new(script), stack = rig.start.new_run()
+  expect rig.run(edit stack, limit: 1) == [:fly_to(Point {})]
+  stack.top.round = u32.max_value() - 2
+  expect rig.run(edit stack) == [:swap_battery, :swap_battery]
 }

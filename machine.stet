@@ -2,7 +2,7 @@
 
 part proofs/machine
 
-import ./call_stack { CallStack, Frame }
+import ./call_stack { CallStack, can_start_all, starts_of }
 import ./commands { Action, Command, Point, Settings }
 import ./events { Event, Run }
 import ./observer { Observer, Plan, is_first }
@@ -15,15 +15,15 @@ type Job {
   run: Run,
   urgency: Int,
   origin: Point,
-  top: Frame,
-  // It's deeper than `top.node` if the mission was partway through closing several scopes.
+  stack: CallStack,
+  // It's deeper than `stack.top.node` if the mission was partway through closing several scopes.
   suspended_in: NodeId? = none,
 }
 
 pub type Machine {
   script: Script,
   tree: ScopeTree,
-  stack: CallStack,
+  starts: SideTable<MissionId, CallStack>,
   winder: Winder,
   requests: Int = 0,
   waiting: Heap<Job> = Heap(),
@@ -35,10 +35,10 @@ pub type Machine {
   entries_left: List<NodeId> = [],
 }
   claim @tree.agrees_with(@script) and @winder.agrees_with(@script, @tree)
-  claim @stack.starts.items.size == @script.missions.size and @stack.can_start_all(@script, @tree)
+  claim @starts.items.size == @script.missions.size and can_start_all(@starts.items, @script, @tree)
   claim if @is_running { @is_in_mission() } else { @is_in_switch() }
   claim is_heap(@waiting.items(), goes_before)
-  claim every job in @waiting.items() { @tree.is_inside(job.destination(), job.top.node) }
+  claim every job in @waiting.items() { @tree.is_inside(job.destination(), job.stack.top.node) }
   claim every job in @waiting.items() { @can_run(job) and @waiting.items().count_of(job) == 1 }
   claim @waiting_jobs_are_apart()
   claim if @current is some(job) { @can_run(job) and @is_apart_from_waiting(job) }
@@ -48,8 +48,8 @@ pub fn Machine.new(take script: Script) -> Machine {
   claim result.flies(script) and result.agrees_with(Observer { settings: script.defaults })
 
   var tree = ScopeTree.new(script.defaults)
-  stack = CallStack.new(script, edit tree)
-  Machine { winder: Winder.new(script), script, tree, stack }
+  starts = starts_of(script, edit tree)
+  Machine { winder: Winder.new(script), script, tree, starts }
 }
 
 // Asks for a mission to be flown, with its points measured from `origin`. It interrupts a mission
@@ -79,7 +79,7 @@ pub fn Machine.request(
 
   run = Run { mission, number: @requests }
   @requests += 1
-  @waiting.push(Job { run, urgency, origin, top: @stack.start_of(mission) }, goes_before)
+  @waiting.push(Job { run, urgency, origin, stack: @starts[mission].new_run() }, goes_before)
   prove @has_job_for(run) and every other: Run {
     if (old self).has_job_for(other) { @has_job_for(other) }
   }
@@ -103,7 +103,7 @@ pub fn Machine.next(edit self) -> Event? {
   }
 
   // At any other time, a running mission that has more to do gives way to it at once.
-  claim if old @is_running and old @current is some(job) and not job.top.is_finished(@script) {
+  claim if old @is_running and old @current is some(job) and not job.stack.is_finished(@script) {
     (old @winder).is_crossing() or (old self).has_most_urgent() or result == :suspended(job.run)
   }
 
@@ -163,7 +163,7 @@ fn Machine.is_outranked(self) -> Bool {
 
 // A mission with nothing left to do finishes instead, or it would be resumed only to exit again.
 fn Machine.should_suspend(self) -> Bool {
-  @is_outranked() and @current is some(job) and not job.top.is_finished(@script)
+  @is_outranked() and @current is some(job) and not job.stack.is_finished(@script)
 }
 
 fn Machine.suspend(edit self) -> Event {
@@ -191,14 +191,14 @@ fn Machine.plan_switch(edit self) {
   prove every other in @waiting.items() { other != job and (old @waiting).items().has(other) }
   prove every other in @waiting.items() { (old self).are_apart(job, other) }
   prove every other in (old @waiting).items() { other == job or @waiting.items().has(other) }
-  destination = job.suspended_in else job.top.node
+  destination = job.suspended_in else job.stack.top.node
   ancestor = @tree.shared_ancestor(@winder.node, destination, edit @entries_left)
   @exits_left = @tree.node(@winder.node).depth - @tree.node(ancestor).depth
   if replace(edit @current, job) is some(displaced) { @waiting.push(displaced, goes_before) }
-  prove every other in (old @waiting).items() { other == job or @waiting.items().has(other) }
+  prove every other in (old @waiting).items() { @current == other or @waiting.items().has(other) }
   prove if old @current is some(displaced) { @waiting.items().has(displaced) }
   prove every other in @waiting.items() {
-    old @current == other or (other != job and (old @waiting).items().has(other))
+    old @current == other or (@current != other and (old @waiting).items().has(other))
   }
 
   prove every run: Run {
@@ -251,35 +251,35 @@ fn Machine.continue_mission(edit self) -> Event? {
   claim @keeps_the_rules(old self, result)
 
   edit job = @current else panic("a running machine has a job")
-  while job.top.node == @winder.node {
-    invariant @tree.agrees_with(@script) and @stack.can_start_all(@script, @tree)
-    invariant old @current is some(was) and job == Job { ..was, top: job.top }
+  while job.stack.top.node == @winder.node {
+    invariant @tree.agrees_with(@script) and can_start_all(@starts.items, @script, @tree)
+    invariant old @current is some(was) and job == Job { ..was, stack: job.stack }
     invariant every other in @waiting.items() { @plan_of(other) == (old self).plan_of(other) }
     invariant every observer: Observer {
       if (old self).agrees_with(observer) { @agrees_with(observer) }
     }
 
     invariant @can_run(job) and @tree.extends(old @tree) and @winder.agrees_with(@script, @tree)
-    invariant @tree.is_child(job.top.node, @winder.node)
-      or @tree.is_inside(@winder.node, job.top.node)
+    invariant @tree.is_child(job.stack.top.node, @winder.node)
+      or @tree.is_inside(@winder.node, job.stack.top.node)
     invariant every other in @waiting.items() { @can_run(other) and @are_apart(job, other) }
     invariant @waiting_jobs_are_apart()
-    invariant job.top.is_finished(@script) or @has_most_urgent()
+    invariant job.stack.is_finished(@script) or @has_most_urgent()
 
-    if job.top.is_finished(@script) { return @finish() }
-    if @stack.step(edit job.top, job.origin, @script, edit @tree) is some(action) {
+    if job.stack.is_finished(@script) { return @finish() }
+    if job.stack.step(@starts[job.run.mission], job.origin, @script, edit @tree) is some(action) {
       proof own_action_keeps_the_rules(old self, self, action)
       return :command(:act(action))
     }
   }
 
-  prove @tree.has(job.top.node) and @tree.has(@winder.node)
+  prove @tree.has(job.stack.top.node) and @tree.has(@winder.node)
 
   // The mission has either opened one scope, or returned out of some.
-  if @tree.node(job.top.node).depth > @tree.node(@winder.node).depth {
-    @winder.begin_entry(job.top.node)
+  if @tree.node(job.stack.top.node).depth > @tree.node(@winder.node).depth {
+    @winder.begin_entry(job.stack.top.node)
   } else {
-    proof parent_is_inside(@tree, @winder.node, job.top.node)
+    proof parent_is_inside(@tree, @winder.node, job.stack.top.node)
     @winder.begin_exit(@tree)
   }
 

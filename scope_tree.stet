@@ -103,9 +103,9 @@ internal fn ScopeTree.child(
   child
 }
 
-// The id for an item that's added to a list of `count` nodes or frames.
+// The id for a node that's added to a list of `count` nodes.
 internal fn next_id(count: Size) -> u32 {
-  u32.of(count) else panic("a machine has room for 2^32 nodes, and as many frames")
+  u32.of(count) else panic("a machine has room for 2^32 nodes")
 }
 
 // Returns the deepest node that both `from` and `to` are in, and replaces `descent` with the nodes

@@ -4,18 +4,11 @@ part of machine
 
 spec fn Machine.can_run(self, job: Job) -> Bool {
   job.run.number < @requests
-    and @stack.can_run(job.top, max_reach - job.origin.extent(), @script, @tree)
+    and @starts.get(job.run.mission) is some(start)
+    and job.stack.can_run(start, max_reach - job.origin.extent(), @script, @tree)
 }
 
-// The jobs share one list of frames, so a more urgent job's have to be above a less urgent one's.
-spec fn Machine.are_apart(self, a: Job, b: Job) -> Bool {
-  a.run.number != b.run.number
-    and if goes_before(a, b) {
-      @stack.is_above(a.top, b.top)
-    } else {
-      @stack.is_above(b.top, a.top)
-    }
-}
+spec fn Machine.are_apart(self, a: Job, b: Job) -> Bool { a.run.number != b.run.number }
 
 spec fn Machine.waiting_jobs_are_apart(self) -> Bool {
   every a in @waiting.items() {
@@ -28,14 +21,14 @@ spec fn Machine.is_apart_from_waiting(self, job: Job) -> Bool {
 }
 
 // Where a job that isn't running will start or resume.
-spec fn Job.destination(self) -> NodeId { @suspended_in else @top.node }
+spec fn Job.destination(self) -> NodeId { @suspended_in else @stack.top.node }
 
 // The drone is in the mission's scopes, and perhaps in some more that the mission has just closed.
 spec fn Machine.is_in_mission(self) -> Bool {
   @exits_left == 0
     and @entries_left.is_empty()
     and @current is some(job)
-    and @tree.is_inside(@winder.target(@tree), job.top.node)
+    and @tree.is_inside(@winder.target(@tree), job.stack.top.node)
 }
 
 // What's left of the switch is the shortest way to the current job, or else out of every scope.
@@ -43,7 +36,7 @@ spec fn Machine.is_in_switch(self) -> Bool {
   to = if @current is some(job) { job.destination() } else { root }
   @tree.is_route(@winder.target(@tree), @exits_left, @entries_left, to)
     and @winder.heads_for(to, @tree)
-    and if @current is some(job) { @tree.is_inside(to, job.top.node) }
+    and if @current is some(job) { @tree.is_inside(to, job.stack.top.node) }
 }
 
 internal spec fn Machine.flies(self, script: Script) -> Bool { identical(@script, script) }
@@ -96,8 +89,8 @@ spec fn Machine.has_most_urgent(self) -> Bool {
 }
 
 internal spec fn Machine.first_scopes(self, mission: MissionId) -> [ScopeId] {
-  start = @stack.starts.get(mission) else return []
-  @tree.path(start.node)
+  start = @starts.get(mission) else return []
+  @tree.path(start.top.node)
 }
 
 // Whoever has followed the machine this far allows the event, and can go on following it.
