@@ -6,6 +6,7 @@ import ./call_stack { CallStack, can_start_all, starts_of }
 import ./commands { Action, Command, Point, Settings }
 import ./events { Event, Run }
 import ./observer { Observer, Plan, is_first }
+import ./run_queue { RunQueue }
 import ./scope_tree { NodeId, ScopeTree, next_id, one_deeper_is_child, parent_is_inside, root }
 import ./script { MissionId, Refusal, ScopeId, Script, extended_reach, max_reach }
 import ./winder { Winder }
@@ -13,7 +14,6 @@ import ./winder { Winder }
 // A run that hasn't finished.
 type Job {
   run: Run,
-  urgency: Int,
   origin: Point,
   stack: CallStack,
   // It's deeper than `stack.top.node` if the mission was partway through closing several scopes.
@@ -26,9 +26,10 @@ pub type Machine {
   starts: SideTable<MissionId, CallStack>,
   winder: Winder,
   requests: Int = 0,
-  waiting: Heap<Job> = Heap(),
+  queue: RunQueue = RunQueue.new(),
   // The job that's running, or else the one that the drone is being switched to.
   current: Job? = none,
+  waiting: Map<Run, Job> = Map(),
   is_running: Bool = false,
   // What's left of the switch: exit this many scopes, and then enter these, from the last.
   exits_left: u32 = 0,
@@ -37,11 +38,11 @@ pub type Machine {
   claim @tree.agrees_with(@script) and @winder.agrees_with(@script, @tree)
   claim @starts.items.size == @script.missions.size and can_start_all(@starts.items, @script, @tree)
   claim if @is_running { @is_in_mission() } else { @is_in_switch() }
-  claim is_heap(@waiting.items(), goes_before)
-  claim every job in @waiting.items() { @tree.is_inside(job.destination(), job.stack.top.node) }
-  claim every job in @waiting.items() { @can_run(job) and @waiting.items().count_of(job) == 1 }
-  claim @waiting_jobs_are_apart()
-  claim if @current is some(job) { @can_run(job) and @is_apart_from_waiting(job) }
+  claim every run, job in @waiting {
+    job.run == run and @can_run(job) and @tree.is_inside(job.destination(), job.stack.top.node)
+  }
+  claim if @current is some(job) { @can_run(job) and not @waiting.has(job.run) }
+  claim every run: Run { @has_job_for(run) == @queue.standings.has(run) }
 
 pub fn Machine.new(take script: Script) -> Machine {
   claim never panics except [next_id]
@@ -60,7 +61,13 @@ pub fn Machine.request(
   urgency: Int = 0,
   origin: Point = Point {},
 ) -> ignorable Run fails Refusal {
-  claim identical(self, Machine { ..old self, requests: @requests, waiting: @waiting })
+  claim identical(self, Machine {
+    ..old self,
+    requests: @requests,
+    queue: @queue,
+    waiting: @waiting,
+  })
+
   claim if fails { identical(self, old self) }
   claim succeeds
     == (@script.missions.get(Int(mission)) is some(known)
@@ -79,16 +86,9 @@ pub fn Machine.request(
 
   run = Run { mission, number: @requests }
   @requests += 1
-  @waiting.push(Job { run, urgency, origin, stack: @starts[mission].new_run() }, goes_before)
-  prove @has_job_for(run) and every other: Run {
-    if (old self).has_job_for(other) { @has_job_for(other) }
-  }
-
+  @queue.add(run, urgency)
+  @waiting[run] = Job { run, origin, stack: @starts[mission].new_run() }
   run
-}
-
-fn goes_before(a: Job, b: Job) -> Bool {
-  if a.urgency == b.urgency { a.run.number < b.run.number } else { a.urgency > b.urgency }
 }
 
 // Returns the next event, or none once every mission has finished and every scope has been exited.
@@ -153,13 +153,7 @@ pub fn Machine.describe(self, event: Event) -> Text {
 }
 
 // Whether a waiting job should become the current one.
-fn Machine.is_outranked(self) -> Bool {
-  claim result == not @has_most_urgent()
-
-  first = @waiting.peek() else return false
-  job = @current else return true
-  goes_before(first, job)
-}
+fn Machine.is_outranked(self) -> Bool { @queue.first != @current?.run }
 
 // A mission with nothing left to do finishes instead, or it would be resumed only to exit again.
 fn Machine.should_suspend(self) -> Bool {
@@ -186,24 +180,12 @@ fn Machine.plan_switch(edit self) {
     if (old self).agrees_with(observer) { @agrees_with(observer) }
   }
 
-  job = @waiting.pop(goes_before) else panic("a switch is for a waiting job")
-  prove (old @waiting).items().has(job)
-  prove every other in @waiting.items() { other != job and (old @waiting).items().has(other) }
-  prove every other in @waiting.items() { (old self).are_apart(job, other) }
-  prove every other in (old @waiting).items() { other == job or @waiting.items().has(other) }
+  first = @queue.first else panic("a switch is for a waiting job")
+  job = @waiting.swap_remove(first) else panic("each run in the queue has a job")
   destination = job.suspended_in else job.stack.top.node
   ancestor = @tree.shared_ancestor(@winder.node, destination, edit @entries_left)
   @exits_left = @tree.node(@winder.node).depth - @tree.node(ancestor).depth
-  if replace(edit @current, job) is some(displaced) { @waiting.push(displaced, goes_before) }
-  prove every other in (old @waiting).items() { @current == other or @waiting.items().has(other) }
-  prove if old @current is some(displaced) { @waiting.items().has(displaced) }
-  prove every other in @waiting.items() {
-    old @current == other or (@current != other and (old @waiting).items().has(other))
-  }
-
-  prove every run: Run {
-    if (old self).has_job_for(run) { @has_job_for(run) }
-  }
+  if replace(edit @current, job) is some(displaced) { @waiting.put(displaced.run, displaced) }
 }
 
 fn Machine.continue_crossing(edit self) -> Event? {
@@ -254,7 +236,7 @@ fn Machine.continue_mission(edit self) -> Event? {
   while job.stack.top.node == @winder.node {
     invariant @tree.agrees_with(@script) and can_start_all(@starts.items, @script, @tree)
     invariant old @current is some(was) and job == Job { ..was, stack: job.stack }
-    invariant every other in @waiting.items() { @plan_of(other) == (old self).plan_of(other) }
+    invariant every _, other in @waiting { @plan_of(other) == (old self).plan_of(other) }
     invariant every observer: Observer {
       if (old self).agrees_with(observer) { @agrees_with(observer) }
     }
@@ -262,8 +244,7 @@ fn Machine.continue_mission(edit self) -> Event? {
     invariant @can_run(job) and @tree.extends(old @tree) and @winder.agrees_with(@script, @tree)
     invariant @tree.is_child(job.stack.top.node, @winder.node)
       or @tree.is_inside(@winder.node, job.stack.top.node)
-    invariant every other in @waiting.items() { @can_run(other) and @are_apart(job, other) }
-    invariant @waiting_jobs_are_apart()
+    invariant every _, other in @waiting { @can_run(other) }
     invariant job.stack.is_finished(@script) or @has_most_urgent()
 
     if job.stack.is_finished(@script) { return @finish() }
@@ -297,6 +278,7 @@ fn Machine.finish(edit self) -> Event {
   claim @keeps_the_rules(old self, result)
 
   job = @current.take() else panic("a running machine has a job")
+  @queue.remove(job.run)
   @is_running = false
   @exits_left = @tree.node(@winder.node).depth
   :finished(job.run)

@@ -8,18 +8,6 @@ spec fn Machine.can_run(self, job: Job) -> Bool {
     and job.stack.can_run(start, max_reach - job.origin.extent(), @script, @tree)
 }
 
-spec fn Machine.are_apart(self, a: Job, b: Job) -> Bool { a.run.number != b.run.number }
-
-spec fn Machine.waiting_jobs_are_apart(self) -> Bool {
-  every a in @waiting.items() {
-    every b in @waiting.items() { a == b or @are_apart(a, b) }
-  }
-}
-
-spec fn Machine.is_apart_from_waiting(self, job: Job) -> Bool {
-  every other in @waiting.items() { @are_apart(job, other) }
-}
-
 // Where a job that isn't running will start or resume.
 spec fn Job.destination(self) -> NodeId { @suspended_in else @stack.top.node }
 
@@ -60,21 +48,20 @@ spec fn Machine.has_told(self, observer: Observer) -> Bool {
 }
 
 spec fn Machine.has_jobs_for(self, runs: SpecMap<Run, Plan>) -> Bool {
-  every job in @waiting.items() { runs.get(job.run) == @plan_of(job) }
+  every run, job in @waiting { runs.get(run) == @plan_of(job) }
     and every run, _ in runs { @has_job_for(run) }
     and if @current is some(job) {
       runs.get(job.run) is some(plan)
-        and plan.urgency == job.urgency
+        and plan.urgency == @plan_of(job)?.urgency
         and (@is_running or plan == @plan_of(job))
     }
 }
 
-spec fn Machine.has_job_for(self, run: Run) -> Bool {
-  @current?.run == run or any job in @waiting.items() { job.run == run }
-}
+spec fn Machine.has_job_for(self, run: Run) -> Bool { @current?.run == run or @waiting.has(run) }
 
-spec fn Machine.plan_of(self, job: Job) -> Plan {
-  plan = Plan { urgency: job.urgency, scopes: @tree.path(job.destination()) }
+spec fn Machine.plan_of(self, job: Job) -> Plan? {
+  standing = try @queue.standings.get(job.run)
+  plan = Plan { urgency: standing.urgency, scopes: @tree.path(job.destination()) }
   if job.suspended_in is none { return plan }
   Plan { ..plan, suspended_with: @script.settings_in(plan.scopes) }
 }
@@ -84,9 +71,7 @@ spec fn Machine.heads_for_first_of(self, runs: SpecMap<Run, Plan>) -> Bool {
   is_first(job.run, runs) and runs.get(job.run) == @plan_of(job)
 }
 
-spec fn Machine.has_most_urgent(self) -> Bool {
-  every other in @waiting.items() { @current is some(job) and goes_before(job, other) }
-}
+spec fn Machine.has_most_urgent(self) -> Bool { not @is_outranked() }
 
 internal spec fn Machine.first_scopes(self, mission: MissionId) -> [ScopeId] {
   start = @starts.get(mission) else return []
