@@ -18,6 +18,8 @@ pub type Event =
   | started(Run)
   // The mission has no more to do. The switch that follows exits its scopes, unless they're shared.
   | finished(Run)
+  // The run takes no more steps, and never finishes. The switch that follows is as for `finished`.
+  | canceled(Run)
   // A more urgent mission is taking over. None of this one's scopes has been exited for it yet.
   | suspended(Run)
   // The drone is back in the scopes that it was in when the mission was suspended.

@@ -11,7 +11,7 @@ import ./scope_tree { NodeId, ScopeTree, next_id, one_deeper_is_child, parent_is
 import ./script { MissionId, Refusal, ScopeId, Script, extended_reach, max_reach }
 import ./winder { Winder }
 
-// A run that hasn't finished.
+// A run that hasn't been reported over.
 type Job {
   run: Run,
   origin: Point,
@@ -27,6 +27,8 @@ pub type Machine {
   winder: Winder,
   requests: Int = 0,
   queue: RunQueue = RunQueue.new(),
+  // These have left the queue, and keep their jobs until they're reported.
+  canceled: Deque<Run> = Deque(),
   // The job that's running, or else the one that the drone is being switched to.
   current: Job? = none,
   waiting: Map<Run, Job> = Map(),
@@ -91,6 +93,13 @@ pub fn Machine.request(
   run
 }
 
+// Ends a run. The news of it is the next event, or else follows the entry or exit that's under way.
+pub fn Machine.cancel(edit self, run: Run) fails Refusal {
+  if not @queue.standings.has(run) { fail :unknown_run }
+  @queue.remove(run)
+  @canceled.push_back(run)
+}
+
 // Returns the next event, or none once every mission has finished and every scope has been exited.
 pub fn Machine.next(edit self) -> Event? {
   claim never panics except [next_id]
@@ -108,6 +117,7 @@ pub fn Machine.next(edit self) -> Event? {
   }
 
   if @winder.is_crossing() { return @continue_crossing() }
+  if not @canceled.is_empty() { return @report_canceled() }
   if @is_running {
     return if @should_suspend() { @suspend() } else { @continue_mission() }
   }
@@ -147,6 +157,7 @@ pub fn Machine.describe(self, event: Event) -> Text {
     :unnested(scope) => "unnested {scope.name}"
     :started(run) => "started {run.mission.name}"
     :finished(run) => "finished {run.mission.name}"
+    :canceled(run) => "canceled {run.mission.name}"
     :suspended(run) => "suspended {run.mission.name}"
     :resumed(run) => "resumed {run.mission.name}"
   }
@@ -282,4 +293,19 @@ fn Machine.finish(edit self) -> Event {
   @is_running = false
   @exits_left = @tree.node(@winder.node).depth
   :finished(job.run)
+}
+
+// If the run was the current one, this plans to exit every scope, as `finish` does.
+fn Machine.report_canceled(edit self) -> Event {
+  run = @canceled.pop_front() else panic("a run has been canceled")
+  if @current?.run == run {
+    @current = none
+    @is_running = false
+    @exits_left = @tree.node(@winder.node).depth
+    @entries_left.clear()
+  } else {
+    @waiting.swap_remove(run)
+  }
+
+  :canceled(run)
 }

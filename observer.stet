@@ -48,6 +48,7 @@ internal spec fn Observer.after(self, next: Event?) -> Observer {
     :exited(_) | :unnested(_) => Observer { ..told, open: @outer() }
     :started(run) | :resumed(run) => Observer { ..told, running: run }
     :finished(run) => Observer { ..told, running: none, unfinished: @unfinished.without(run) }
+    :canceled(run) => if @running == run { Observer { ..told, running: none } } else { told }
     :suspended(run) => {
       plan = @unfinished.get(run) else return told
       saved = Plan { ..plan, scopes: @open, suspended_with: @settings }

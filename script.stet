@@ -30,7 +30,7 @@ pub type Step =
   // Calls the routine this many times, and moves its origin by the Point after each.
   | repeat(u32, Point, RoutineId)
 
-pub type Refusal = unknown_id | too_far | needs_scope | unbalanced_scope
+pub type Refusal = unknown_id | too_far | needs_scope | unbalanced_scope | unknown_run
 
 Refusal is Shown {
   fn text(self) -> Text {
@@ -39,6 +39,7 @@ Refusal is Shown {
       :too_far => "the offsets add up to more than {max_reach} m"
       :needs_scope => "only a scope may take off, land, or start or stop the camera"
       :unbalanced_scope => "the scope doesn't leave flight and the camera as it found them"
+      :unknown_run => "the run is over, or isn't from this machine"
     }
   }
 }

@@ -53,3 +53,5 @@ expect "{Refusal.needs_scope}" == "only a scope may take off, land, or start or 
 
 expect "{Refusal.unbalanced_scope}"
   == "the scope doesn't leave flight and the camera as it found them"
+
+expect "{Refusal.unknown_run}" == "the run is over, or isn't from this machine"

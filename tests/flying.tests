@@ -98,15 +98,22 @@ fn world_of_missions_that_fly_alone(edit rng: Rng) -> World {
   World { script, schedule }
 }
 
+fn expect_to_fly(world: World) {
+  var drone = Drone.new(full_charge), saved = Map<Run, (Bool, Bool)>()
+  for event in world.fly() {
+    state = (drone.is_flying, drone.is_camera_on)
+    if event is some(:command(command)) { expect drone.obey(command) succeeds }
+    if event is some(:suspended(run)) { saved[run] = state }
+    if event is some(:resumed(run)) { expect saved.swap_remove(run) == state }
+  }
+}
+
 test "missions that fly alone can interrupt one another, and resume as they were" (seed: u32) {
   var rng = random.new(u64(seed))
   for _ in 0..10 {
-    var drone = Drone.new(full_charge), saved = Map<Run, (Bool, Bool)>()
-    for event in world_of_missions_that_fly_alone(edit rng).fly() {
-      state = (drone.is_flying, drone.is_camera_on)
-      if event is some(:command(command)) { expect drone.obey(command) succeeds }
-      if event is some(:suspended(run)) { saved[run] = state }
-      if event is some(:resumed(run)) { expect saved.swap_remove(run) == state }
-    }
+    var world = world_of_missions_that_fly_alone(edit rng)
+    expect_to_fly(world)
+    world.add_controls(edit rng)
+    expect_to_fly(world)
   }
 }

@@ -1,7 +1,7 @@
 // A slow, plain machine to compare the real one with. It writes each mission out in full, keeps
 // open scopes in lists, and works settings out from the defaults every time.
-import missions { Action, Event, Point, Run, ScopeId, Setting, Step }
-import ./worlds { Request, World }
+import missions { Action, Event, Machine, Point, Run, ScopeId, Setting, Step }
+import ./worlds { Control, Request, World }
 
 type Token = open(ScopeId) | close | act(Action)
 
@@ -64,6 +64,20 @@ fn Model.request(edit self, request: Request) {
   run = Run { mission: request.mission, number: @requests }
   @requests += 1
   @queue(Job { run, urgency: request.urgency, tokens, scopes })
+}
+
+// Returns whether the control is accepted.
+fn Model.control(edit self, control: Control, run: Run) -> Bool {
+  if @running?.run != run and not @jobs.any(job => job.run == run) { return false }
+  match control {
+    :cancel => {
+      if @running?.run == run { @running = none }
+      @jobs.retain(other => other.run != run)
+      @pending.push_back(:canceled(run))
+    }
+  }
+
+  true
 }
 
 fn Model.queue(edit self, take job: Job) {
@@ -163,15 +177,28 @@ fn settings_in(world: World, open: [ScopeId]) -> [Setting; 4] {
 }
 
 test "the machine agrees with the plain one, event for event" (seed: u32) {
-  for variation in 0..10 {
-    world = World.new(u64(seed) * 10 + u64(variation))
-    var model = Model { world }
-    for time, event in world.fly() {
-      if world.schedule.get(time) is some(requests) {
-        for request in requests { model.request(request) }
+  for world in worlds.variations(seed) {
+    var model = Model { world }, machine = Machine.new(world.script)
+    for time, requests in world.schedule {
+      for request in requests {
+        machine.request(request.mission, request.urgency, request.origin)
+        model.request(request)
       }
 
-      expect event == model.next()
+      if world.controls.get(time) is some(controls) {
+        for (control, run) in controls {
+          if model.control(control, run) {
+            expect control.apply(edit machine, run) succeeds
+          } else {
+            expect control.apply(edit machine, run) fails :unknown_run
+          }
+        }
+      }
+
+      expect machine.next() == model.next()
     }
+
+    while model.next() is some(event) { expect machine.next() == event }
+    expect machine.next() is none
   }
 }

@@ -1,13 +1,10 @@
 // The rules in NOTES.md, checked from the events alone, in case the plain machine shares a mistake.
 import missions { Drone, Event, Photo, Point, Run, ScopeId, Settings }
 import ./farm { Farm }
-import ./worlds { World }
+import ./worlds
 
 fn flights(seed: u32) -> List<List<Event>> {
-  List.filled_by(
-    10,
-    variation => World.new(u64(Int(seed) * 10 + variation)).fly().filter_map(event => event),
-  )
+  worlds.variations(seed).map(world => world.fly().filter_map(event => event))
 }
 
 test "entries and exits alternate, and the innermost scope is exited first" (seed: u32) {
@@ -33,6 +30,7 @@ test "a resumed mission has the settings that it was suspended with" (seed: u32)
       if event is :command(:set(setting)) { settings.apply(setting) }
       if event is :suspended(run) { saved[run] = settings }
       if event is :resumed(run) { expect saved.swap_remove(run) == settings }
+      if event is :canceled(run) { saved.swap_remove(run) }
     }
 
     expect saved.is_empty() and settings == worlds.defaults

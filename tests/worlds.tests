@@ -1,14 +1,22 @@
-// Random scripts and requests, and what the machine does with them. There are few scopes, so that
-// missions often share one, nest it differently or open it inside itself.
+// Random scripts, requests and controls, and what the machine does with them. There are few scopes,
+// so that missions often share one, nest it differently or open it inside itself.
 import missions {
-  Action, Event, Machine, MissionId, Point, RoutineId, Scope, ScopeId, Script, Setting, Settings,
-  Step,
+  Action, Event, Machine, MissionId, Point, RoutineId, Run, Scope, ScopeId, Script, Setting,
+  Settings, Step,
 }
 import random { Rng }
 
 pub const defaults = Settings { height: 1, speed: 2, zoom: 0, band: :thermal }
 
 pub data Request { mission: MissionId, urgency: Int, origin: Point }
+
+pub type Control = cancel
+
+pub fn Control.apply(self, edit machine: Machine, run: Run) {
+  match self {
+    :cancel => machine.cancel(run)
+  }
+}
 
 // The lists hold what was added to the script, in the order of its ids.
 pub data World {
@@ -18,6 +26,8 @@ pub data World {
   missions: List<List<Step>> = [],
   // The requests that are made before each of the first calls of `next`.
   schedule: List<List<Request>> = [],
+  // The controls that are tried after those requests.
+  controls: List<List<(Control, Run)>> = [],
 }
 
 pub fn World.new(seed: u64) -> World {
@@ -52,6 +62,38 @@ pub fn World.new(seed: u64) -> World {
   world
 }
 
+// Most of the controls are for one of the latest runs, which are the likeliest not to be over.
+pub fn World.add_controls(edit self, edit rng: Rng) {
+  rarity = 1 + rng.below(8)
+  var runs = List<Run>(), controls = List.filled(@schedule.size, List<(Control, Run)>())
+  for time, requests in @schedule {
+    for request in requests {
+      runs.push(Run { mission: request.mission, number: runs.size })
+    }
+
+    if runs.is_empty() or rng.below(rarity) > 0 { continue }
+    for _ in 0..=rng.below(3) {
+      choices = runs.last_items(if rng.below(3) == 0 { runs.size } else { 3 })
+      controls[time].push((random_control(edit rng), choices[rng.below(choices.size)]))
+    }
+  }
+
+  @controls = controls
+}
+
+// Ten worlds, each without controls and then with them.
+pub fn variations(seed: u32) -> List<World> {
+  var rng = random.new(u64(seed)), worlds = List<World>()
+  for variation in 0..10 {
+    var world = World.new(u64(seed) * 10 + u64(variation))
+    worlds.push(world)
+    world.add_controls(edit rng)
+    worlds.push(world)
+  }
+
+  worlds
+}
+
 // Returns what each call of `next` gave, until the schedule has ended and the machine is idle.
 pub fn World.fly(self) -> List<Event?> {
   var machine = Machine.new(@script), events = List<Event?>()
@@ -62,11 +104,19 @@ pub fn World.fly(self) -> List<Event?> {
       }
     }
 
+    if @controls.get(events.size) is some(controls) {
+      for (control, run) in controls {
+        control.apply(edit machine, run) catch :unknown_run {}
+      }
+    }
+
     events.push(machine.next())
   }
 
   events
 }
+
+fn random_control(edit _rng: Rng) -> Control { :cancel }
 
 const opposites = [[Action.take_off, :land], [Action.start_camera, :stop_camera]]
 

@@ -1,0 +1,122 @@
+// A pilot's controls over runs, each tried on a survey that has just taken its first photo.
+import missions { Drone, Machine, MissionId, Point, Run, Scope, Script }
+import ./worlds { Control }
+
+const coming_down: List<Text> = [
+  "stop camera", "exited camera", "fly to (0, 0)", "land", "exited flight", "none",
+]
+
+type Field {
+  machine: Machine,
+  drone: Drone = Drone.new(10_000),
+  survey: Run,
+  look: MissionId,
+  battery: MissionId,
+}
+
+fn Field.new() -> Field {
+  var script = Script.new()
+  flight =
+    script.add_scope(Scope { name: "flight", entry: [:take_off], exit: [:fly_to(Point {}), :land] })
+  camera = script.add_scope(Scope { name: "camera", entry: [:start_camera], exit: [:stop_camera] })
+  high = script.add_scope(Scope { name: "high", settings: [:height(60)] })
+  zoomed = script.add_scope(Scope { name: "zoomed", settings: [:zoom(4)] })
+
+  photo = script.add_routine([:act(:photograph(Point {}))])
+  line = script.add_routine([:repeat(3, Point { east: 50 }, photo)])
+  survey = script.add_mission("survey", [:inside([flight, camera, high], line)])
+  look = script.add_mission("look", [:inside([flight, camera, zoomed], photo)])
+  battery = script.add_mission("battery", [:act(:swap_battery)])
+
+  var machine = Machine.new(script)
+  run = machine.request(survey)
+  var field = Field { machine, survey: run, look, battery }
+  _ = field.fly_until("photograph (0, 0)")
+  field
+}
+
+fn Field.request_look(edit self, urgency: Int) -> ignorable Run {
+  @machine.request(@look, urgency, Point { east: 3, north: 4 })
+}
+
+// Returns the events up to and including `last`, and has the drone obey the commands. Having no
+// next event is logged as "none", and ends the log too.
+fn Field.fly_until(edit self, last: Str) -> List<Text> {
+  var log = List<Text>()
+  while log.last() != last {
+    event = @machine.next() else return log + ["none"]
+    if event is :command(command) { @drone.obey(command) }
+    log.push(@machine.describe(event))
+  }
+
+  log
+}
+
+test "the wrong field: a canceled run's shared scopes are left alone" {
+  var field = Field.new()
+  field.request_look(0)
+  field.machine.cancel(field.survey)
+  expect field.fly_until("none")
+    == [
+      "canceled survey", "height 30 m", "exited high", "zoom 4x", "entered zoomed", "started look",
+      "photograph (3, 4)", "finished look", "zoom 1x", "exited zoomed",
+    ] + coming_down
+}
+
+test "two alarms, and then dusk: cancellations wait for the landing, and come in order" {
+  var field = Field.new()
+  field.machine.request(field.battery, urgency: 1)
+  second = field.machine.request(field.battery, urgency: 1)
+  expect field.fly_until("fly to (0, 0)") == [
+    "suspended survey", "height 30 m", "exited high", "stop camera", "exited camera",
+    "fly to (0, 0)",
+  ]
+
+  field.machine.cancel(second)
+  field.machine.cancel(field.survey)
+  expect field.fly_until("none") == [
+    "land", "exited flight", "canceled battery", "canceled survey", "started battery",
+    "swap battery", "finished battery", "none",
+  ]
+}
+
+test "no new entry begins for a canceled run" {
+  var field = Field.new()
+  _ = field.fly_until("none")
+  look = field.request_look(0)
+  expect field.fly_until("take off") == ["take off"]
+  field.machine.cancel(look)
+  expect field.fly_until("none")
+    == ["entered flight", "canceled look", "fly to (0, 0)", "land", "exited flight", "none"]
+}
+
+test "after the last photo, a canceled run doesn't finish" {
+  var field = Field.new()
+  _ = field.fly_until("photograph (100, 0)")
+  field.machine.cancel(field.survey)
+  expect field.fly_until("none") == ["canceled survey", "height 30 m", "exited high"] + coming_down
+}
+
+// Tries the control on a copy of the field, which then has to go on just as the field does.
+fn Field.expect_refusal(self, control: Control, run: Run) {
+  var tried = copy self, untried = copy self
+  expect control.apply(edit tried.machine, run) fails :unknown_run
+  expect tried.fly_until("none") == untried.fly_until("none")
+}
+
+test "a run that's over, or isn't from this machine, is refused" {
+  control = Control.cancel
+  var field = Field.new()
+  finished = field.request_look(1)
+  _ = field.fly_until("finished look")
+  field.expect_refusal(control, finished)
+
+  canceled = field.request_look(0)
+  field.machine.cancel(canceled)
+  field.expect_refusal(control, canceled)
+  expect field.fly_until("canceled look") == ["canceled look"]
+  field.expect_refusal(control, canceled)
+
+  field.expect_refusal(control, Run { ..field.survey, number: each(99, -1) })
+  field.expect_refusal(control, Run { ..field.survey, mission: field.look })
+}
