@@ -20,7 +20,7 @@ pub type Event =
   | finished(Run)
   // The run takes no more steps, and never finishes. The switch that follows is as for `finished`.
   | canceled(Run)
-  // A more urgent mission is taking over. None of this one's scopes has been exited for it yet.
+  // The run is held, or another goes before it. None of its scopes has been exited for that yet.
   | suspended(Run)
   // The drone is back in the scopes that it was in when the mission was suspended.
   | resumed(Run)

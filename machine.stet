@@ -6,7 +6,7 @@ import ./call_stack { CallStack, can_start_all, starts_of }
 import ./commands { Action, Command, Point, Settings }
 import ./events { Event, Run }
 import ./observer { Observer, Plan, is_first }
-import ./run_queue { RunQueue }
+import ./run_queue { RunQueue, Standing }
 import ./scope_tree { NodeId, ScopeTree, next_id, one_deeper_is_child, parent_is_inside, root }
 import ./script { MissionId, Refusal, ScopeId, Script, extended_reach, max_reach }
 import ./winder { Winder }
@@ -88,19 +88,35 @@ pub fn Machine.request(
 
   run = Run { mission, number: @requests }
   @requests += 1
-  @queue.add(run, urgency)
+  @queue.put(run, urgency)
   @waiting[run] = Job { run, origin, stack: @starts[mission].new_run() }
   run
 }
 
 // Ends a run. The news of it is the next event, or else follows the entry or exit that's under way.
 pub fn Machine.cancel(edit self, run: Run) fails Refusal {
-  if not @queue.standings.has(run) { fail :unknown_run }
+  _ = @standing_of(run)
   @queue.remove(run)
   @canceled.push_back(run)
 }
 
-// Returns the next event, or none once every mission has finished and every scope has been exited.
+// Keeps a run from starting or resuming. If it's running and has more to do, it's suspended.
+pub fn Machine.hold(edit self, run: Run) fails Refusal {
+  standing = @standing_of(run)
+  if not standing.is_held { @queue.put(run, standing.urgency, is_held: true) }
+}
+
+// Lets a held run go on where it stopped, behind the others of its urgency.
+pub fn Machine.release(edit self, run: Run) fails Refusal {
+  standing = @standing_of(run)
+  if standing.is_held { @queue.put(run, standing.urgency) }
+}
+
+fn Machine.standing_of(self, run: Run) -> Standing fails Refusal {
+  @queue.standings.get(run) else fail :unknown_run
+}
+
+// Returns the next event, or none once every run is over or held, and every scope has been exited.
 pub fn Machine.next(edit self) -> Event? {
   claim never panics except [next_id]
   claim @keeps_the_rules(old self, result)
@@ -122,7 +138,7 @@ pub fn Machine.next(edit self) -> Event? {
     return if @should_suspend() { @suspend() } else { @continue_mission() }
   }
 
-  if @is_outranked() { @plan_switch() }
+  if @needs_switch() { @plan_switch() }
   @continue_switch()
 }
 
@@ -163,16 +179,16 @@ pub fn Machine.describe(self, event: Event) -> Text {
   }
 }
 
-// Whether a waiting job should become the current one.
-fn Machine.is_outranked(self) -> Bool { @queue.first != @current?.run }
+// Whether a waiting job should become the current one, or the current one is held.
+fn Machine.needs_switch(self) -> Bool { @queue.first != @current?.run }
 
 // A mission with nothing left to do finishes instead, or it would be resumed only to exit again.
 fn Machine.should_suspend(self) -> Bool {
-  @is_outranked() and @current is some(job) and not job.stack.is_finished(@script)
+  @needs_switch() and @current is some(job) and not job.stack.is_finished(@script)
 }
 
 fn Machine.suspend(edit self) -> Event {
-  proved require @is_running, not @winder.is_crossing(), @is_outranked()
+  proved require @is_running, not @winder.is_crossing(), @needs_switch()
 
   claim @keeps_the_rules(old self, result)
 
@@ -182,21 +198,27 @@ fn Machine.suspend(edit self) -> Event {
   :suspended(job.run)
 }
 
-// Plans from wherever the drone is now, which may be partway through another switch.
+// Plans from wherever the drone is now, which may be partway through another switch. If every run
+// is held, the plan is to exit every scope.
 fn Machine.plan_switch(edit self) {
-  proved require not @is_running, not @winder.is_crossing(), @is_outranked()
+  proved require not @is_running, not @winder.is_crossing(), @needs_switch()
 
   claim @has_most_urgent()
   claim every observer: Observer {
     if (old self).agrees_with(observer) { @agrees_with(observer) }
   }
 
-  first = @queue.first else panic("a switch is for a waiting job")
-  job = @waiting.swap_remove(first) else panic("each run in the queue has a job")
-  destination = job.suspended_in else job.stack.top.node
+  if @current.take() is some(displaced) { @waiting.put(displaced.run, displaced) }
+
+  var destination = root
+  if @queue.first is some(first) {
+    job = @waiting.swap_remove(first) else panic("each run in the queue has a job")
+    destination = job.suspended_in else job.stack.top.node
+    @current = job
+  }
+
   ancestor = @tree.shared_ancestor(@winder.node, destination, edit @entries_left)
   @exits_left = @tree.node(@winder.node).depth - @tree.node(ancestor).depth
-  if replace(edit @current, job) is some(displaced) { @waiting.put(displaced.run, displaced) }
 }
 
 fn Machine.continue_crossing(edit self) -> Event? {

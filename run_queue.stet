@@ -4,7 +4,7 @@ import sorted { SortedMap }
 import ./events { Run }
 
 // Of two runs with the same urgency, the one with the lower `turn` goes first.
-internal data Standing { urgency: Int, turn: Turn }
+internal data Standing { urgency: Int, turn: Turn, is_held: Bool }
 
 type Turn = Int where it >= 0
 
@@ -15,6 +15,7 @@ fn Standing.rank(self) -> Rank { (@urgency, -@turn) }
 
 internal type RunQueue {
   internal readonly standings: Map<Run, Standing> = Map(),
+  // The runs that aren't held.
   ready: SortedMap<Rank, Run> = SortedMap.new(),
   internal readonly next_turn: Turn = 0,
   // The run that should be flying. It's kept here because the machine asks at almost every event.
@@ -22,22 +23,25 @@ internal type RunQueue {
 }
   claim @ready.is_valid() and @first == @ready.entries().last()?.value
   claim every run, standing in @standings {
-    standing.turn < @next_turn and @ready.get(standing.rank()) == run
+    standing.turn < @next_turn and (standing.is_held or @ready.get(standing.rank()) == run)
   }
   claim every entry in @ready.entries() {
-    @standings.get(entry.value) is some(standing) and standing.rank() == entry.key
+    @standings.get(entry.value) is some(standing)
+      and not standing.is_held
+      and standing.rank() == entry.key
   }
 
 internal fn RunQueue.new() -> RunQueue { RunQueue {} }
 
-// Puts a new run behind the others of its urgency.
-internal fn RunQueue.add(edit self, run: Run, urgency: Int) {
-  proved require not @standings.has(run)
-
-  standing = Standing { urgency, turn: @next_turn }
+// Adds a run, or moves it, so that it's behind the others of its urgency.
+internal fn RunQueue.put(edit self, run: Run, urgency: Int, is_held: Bool = false) {
+  standing = Standing { urgency, turn: @next_turn, is_held }
   @next_turn += 1
-  @standings[run] = standing
-  _ = @ready.put(standing.rank(), run)
+  if @standings.put(run, standing) is some(earlier) and not earlier.is_held {
+    _ = @ready.remove(earlier.rank())
+  }
+
+  if not is_held { _ = @ready.put(standing.rank(), run) }
   @first = @ready.last()?.value
 }
 
@@ -47,6 +51,6 @@ internal fn RunQueue.remove(edit self, run: Run) {
   claim never panics
 
   standing = @standings.swap_remove(run) else panic("the run is in the queue")
-  _ = @ready.remove(standing.rank())
+  if not standing.is_held { _ = @ready.remove(standing.rank()) }
   @first = @ready.last()?.value
 }

@@ -4,7 +4,7 @@ fn run(number: Int) -> Run { Run { mission: MissionId(0), number } }
 
 fn queue_of(urgencies: [Int]) -> RunQueue {
   var queue = RunQueue.new()
-  for number, urgency in urgencies { queue.add(run(number), urgency) }
+  for number, urgency in urgencies { queue.put(run(number), urgency) }
   queue
 }
 
@@ -23,4 +23,12 @@ test "the most urgent run is first, or the earliest of those that tie" {
   var queue = queue_of([0, Int.min_value(), Int.max_value(), 0, Int.min_value(), 0])
   queue.remove(run(3))
   expect queue.drain() == [2, 0, 5, 1, 4]
+}
+
+test "a held run is passed over, and one that's put again goes behind its equals" {
+  var queue = queue_of([1, 0, 0, -1])
+  queue.put(run(0), 1, is_held: true)
+  queue.put(run(1), 0)
+  expect queue.drain() == [2, 1, 3]
+  expect queue.standings.keys() == [run(0)]
 }

@@ -71,7 +71,7 @@ spec fn Machine.heads_for_first_of(self, runs: SpecMap<Run, Plan>) -> Bool {
   is_first(job.run, runs) and runs.get(job.run) == @plan_of(job)
 }
 
-spec fn Machine.has_most_urgent(self) -> Bool { not @is_outranked() }
+spec fn Machine.has_most_urgent(self) -> Bool { not @needs_switch() }
 
 internal spec fn Machine.first_scopes(self, mission: MissionId) -> [ScopeId] {
   start = @starts.get(mission) else return []

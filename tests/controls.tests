@@ -2,6 +2,8 @@
 import missions { Drone, Machine, MissionId, Point, Run, Scope, Script }
 import ./worlds { Control }
 
+const going_up: List<Text> = ["take off", "entered flight", "start camera", "entered camera"]
+
 const coming_down: List<Text> = [
   "stop camera", "exited camera", "fly to (0, 0)", "land", "exited flight", "none",
 ]
@@ -52,15 +54,38 @@ fn Field.fly_until(edit self, last: Str) -> List<Text> {
   log
 }
 
+test "rain: a held run stays down until it's released" {
+  var field = Field.new()
+  for _ in 0..each(1, 2) { field.machine.hold(field.survey) }
+  expect field.fly_until("none") == ["suspended survey", "height 30 m", "exited high"] + coming_down
+  for _ in 0..3 { expect field.machine.next() is none }
+
+  field.machine.release(field.survey)
+  expect field.fly_until("entered camera") == going_up
+  expect field.fly_until("exited high") == [
+    "height 60 m",
+    "entered high",
+    "resumed survey",
+    "photograph (50, 0)",
+    "photograph (100, 0)",
+    "finished survey",
+    "height 30 m",
+    "exited high",
+  ]
+
+  expect field.fly_until("none") == coming_down
+}
+
 test "the wrong field: a canceled run's shared scopes are left alone" {
   var field = Field.new()
   field.request_look(0)
   field.machine.cancel(field.survey)
-  expect field.fly_until("none")
-    == [
-      "canceled survey", "height 30 m", "exited high", "zoom 4x", "entered zoomed", "started look",
-      "photograph (3, 4)", "finished look", "zoom 1x", "exited zoomed",
-    ] + coming_down
+  expect field.fly_until("exited zoomed") == [
+    "canceled survey", "height 30 m", "exited high", "zoom 4x", "entered zoomed", "started look",
+    "photograph (3, 4)", "finished look", "zoom 1x", "exited zoomed",
+  ]
+
+  expect field.fly_until("none") == coming_down
 }
 
 test "two alarms, and then dusk: cancellations wait for the landing, and come in order" {
@@ -80,6 +105,49 @@ test "two alarms, and then dusk: cancellations wait for the landing, and come in
   ]
 }
 
+test "second thoughts: a run is only suspended if it's still held or outranked" {
+  var field = Field.new()
+  first = field.request_look(1)
+  field.machine.cancel(first)
+  field.machine.hold(field.survey)
+  field.machine.release(field.survey)
+  expect field.fly_until("photograph (50, 0)") == ["canceled look", "photograph (50, 0)"]
+
+  second = field.request_look(1)
+  expect field.fly_until("zoom 4x") == ["suspended survey", "height 30 m", "exited high", "zoom 4x"]
+  field.machine.cancel(second)
+  expect field.fly_until("finished survey") == [
+    "entered zoomed",
+    "canceled look",
+    "zoom 1x",
+    "exited zoomed",
+    "height 60 m",
+    "entered high",
+    "resumed survey",
+    "photograph (100, 0)",
+    "finished survey",
+  ]
+}
+
+test "a running run that's held and released gives way to an equal" {
+  var field = Field.new()
+  field.request_look(0)
+  field.machine.hold(field.survey)
+  field.machine.release(field.survey)
+  expect field.fly_until("started look").first() == "suspended survey"
+}
+
+test "a run that's held on the way up doesn't start" {
+  var field = Field.new()
+  _ = field.fly_until("none")
+  look = field.request_look(0)
+  _ = field.fly_until("start camera")
+  field.machine.hold(look)
+  expect field.fly_until("none") == ["entered camera"] + coming_down
+  field.machine.release(look)
+  expect field.fly_until("started look") == going_up + ["zoom 4x", "entered zoomed", "started look"]
+}
+
 test "no new entry begins for a canceled run" {
   var field = Field.new()
   _ = field.fly_until("none")
@@ -88,6 +156,13 @@ test "no new entry begins for a canceled run" {
   field.machine.cancel(look)
   expect field.fly_until("none")
     == ["entered flight", "canceled look", "fly to (0, 0)", "land", "exited flight", "none"]
+}
+
+test "after the last photo, a held run finishes" {
+  var field = Field.new()
+  _ = field.fly_until("photograph (100, 0)")
+  field.machine.hold(field.survey)
+  expect field.fly_until("none") == ["finished survey", "height 30 m", "exited high"] + coming_down
 }
 
 test "after the last photo, a canceled run doesn't finish" {
@@ -105,7 +180,7 @@ fn Field.expect_refusal(self, control: Control, run: Run) {
 }
 
 test "a run that's over, or isn't from this machine, is refused" {
-  control = Control.cancel
+  control = each(Control.cancel, :hold, :release)
   var field = Field.new()
   finished = field.request_look(1)
   _ = field.fly_until("finished look")

@@ -6,18 +6,16 @@ import ./worlds { Control, Request, World }
 type Token = open(ScopeId) | close | act(Action)
 
 // `scopes` are those that the job needs in order to start or resume.
-type Job {
-  run: Run,
-  urgency: Int,
-  tokens: List<Token>,
-  scopes: List<ScopeId>,
-  has_started: Bool = false,
-}
+type Job { run: Run, tokens: List<Token>, scopes: List<ScopeId>, has_started: Bool = false }
+
+data Place { run: Run, urgency: Int, is_held: Bool = false }
 
 type Model {
   world: World,
   requests: Int = 0,
-  jobs: List<Job> = [],  // The most urgent is first.
+  // Every run that isn't over. One that's requested, or treated as if it were, goes to the end.
+  line: List<Place> = [],
+  jobs: List<Job> = [],
   running: Job? = none,
   open: List<ScopeId> = [],
   pending: Deque<Event> = Deque(),
@@ -63,27 +61,35 @@ fn Model.request(edit self, request: Request) {
 
   run = Run { mission: request.mission, number: @requests }
   @requests += 1
-  @queue(Job { run, urgency: request.urgency, tokens, scopes })
+  @line.push(Place { run, urgency: request.urgency })
+  @jobs.push(Job { run, tokens, scopes })
 }
 
 // Returns whether the control is accepted.
 fn Model.control(edit self, control: Control, run: Run) -> Bool {
-  if @running?.run != run and not @jobs.any(job => job.run == run) { return false }
+  at = @line.find_where(place => place.run == run) else return false
   match control {
     :cancel => {
+      @line.remove(at)
       if @running?.run == run { @running = none }
       @jobs.retain(other => other.run != run)
       @pending.push_back(:canceled(run))
+    }
+    :hold => @line[at].is_held = true
+    :release => if @line[at].is_held {
+      place = @line.remove(at)
+      @line.push(Place { ..place, is_held: false })
     }
   }
 
   true
 }
 
-fn Model.queue(edit self, take job: Job) {
-  @jobs.push(job)
-  @jobs.sort_by(queued => (-queued.urgency, queued.run.number))
+fn Model.not_held(self) -> List<Place> {
+  @line.filter(place => not place.is_held).sorted_by(place => -place.urgency)
 }
+
+fn Model.chosen(self) -> Run? { @not_held().first()?.run }
 
 fn Model.next(edit self) -> Event? {
   if @pending.is_empty() {
@@ -96,9 +102,10 @@ fn Model.next(edit self) -> Event? {
 fn Model.advance(edit self, take job: Job) {
   if job.tokens.is_empty() {
     @pending.push_back(:finished(job.run))
-  } else if @jobs.any(other => other.urgency > job.urgency) {
+    @line.retain(place => place.run != job.run)
+  } else if @chosen() != job.run {
     @pending.push_back(:suspended(job.run))
-    @queue(Job { ..job, scopes: @open, has_started: true })
+    @jobs.push(Job { ..job, scopes: @open, has_started: true })
   } else {
     match job.tokens.remove(0) {
       :open(scope) => @enter(scope)
@@ -111,13 +118,15 @@ fn Model.advance(edit self, take job: Job) {
 }
 
 fn Model.switch(edit self) {
-  wanted: List<ScopeId> = if @jobs.is_empty() { [] } else { @jobs[0].scopes }
+  chosen = @chosen()
+  found = @jobs.find_where(job => job.run == chosen)
+  wanted: List<ScopeId> = if found is some(at) { @jobs[at].scopes } else { [] }
   if wanted.first_items(@open.size) != @open {
     @exit()
   } else if wanted != @open {
     @enter(wanted[@open.size])
-  } else if not @jobs.is_empty() {
-    job = @jobs.remove(0)
+  } else if found is some(at) {
+    job = @jobs.remove(at)
     @pending.push_back(if job.has_started { :resumed(job.run) } else { :started(job.run) })
     @running = job
   }

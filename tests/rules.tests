@@ -1,7 +1,7 @@
 // The rules in NOTES.md, checked from the events alone, in case the plain machine shares a mistake.
 import missions { Drone, Event, Photo, Point, Run, ScopeId, Settings }
 import ./farm { Farm }
-import ./worlds
+import ./worlds { World }
 
 fn flights(seed: u32) -> List<List<Event>> {
   worlds.variations(seed).map(world => world.fly().filter_map(event => event))
@@ -24,16 +24,48 @@ test "entries and exits alternate, and the innermost scope is exited first" (see
 }
 
 test "a resumed mission has the settings that it was suspended with" (seed: u32) {
-  for events in flights(seed) {
+  for world in worlds.variations(seed) {
     var settings = worlds.defaults, saved = Map<Run, Settings>()
-    for event in events {
+    for event in world.fly().filter_map(event => event) {
       if event is :command(:set(setting)) { settings.apply(setting) }
       if event is :suspended(run) { saved[run] = settings }
       if event is :resumed(run) { expect saved.swap_remove(run) == settings }
       if event is :canceled(run) { saved.swap_remove(run) }
     }
 
-    expect saved.is_empty() and settings == worlds.defaults
+    expect saved.all((run, _) => is_left_held(world, run)) and settings == worlds.defaults
+  }
+}
+
+fn is_left_held(world: World, run: Run) -> Bool {
+  tried = world.controls.flat_map(controls => controls)
+  tried.last_where(pair => pair == (:hold, run) or pair == (:release, run)) == (:hold, run)
+}
+
+test "whenever there's no next event, each run is held or has been reported over once" (seed: u32) {
+  for world in worlds.variations(seed) {
+    var requests = 0, held = Set<Int>(), canceled = Set<Int>(), reported = Set<Int>()
+    for time, event in world.fly() {
+      if world.schedule.get(time) is some(made) { requests += made.size }
+      if world.controls.get(time) is some(controls) {
+        for (control, run) in controls {
+          if control is :cancel { canceled.add(run.number) }
+          if control is :hold { held.add(run.number) }
+          if control is :release { held.swap_remove(run.number) }
+        }
+      }
+
+      if event is some(:finished(run) | :canceled(run)) {
+        expect reported.add(run.number)
+        expect canceled.has(run.number) == (event is some(:canceled(_)))
+      }
+
+      if event is none {
+        for number in 0..requests {
+          expect reported.has(number) or (held.has(number) and not canceled.has(number))
+        }
+      }
+    }
   }
 }
 

@@ -10,11 +10,13 @@ pub const defaults = Settings { height: 1, speed: 2, zoom: 0, band: :thermal }
 
 pub data Request { mission: MissionId, urgency: Int, origin: Point }
 
-pub type Control = cancel
+pub type Control = cancel | hold | release
 
 pub fn Control.apply(self, edit machine: Machine, run: Run) {
   match self {
     :cancel => machine.cancel(run)
+    :hold => machine.hold(run)
+    :release => machine.release(run)
   }
 }
 
@@ -78,6 +80,12 @@ pub fn World.add_controls(edit self, edit rng: Rng) {
     }
   }
 
+  // Half of the flights end with no run held.
+  if rng.below(2) == 0 {
+    rng.shuffle(edit runs)
+    for run in runs { controls[controls.size - 1].push((:release, run)) }
+  }
+
   @controls = controls
 }
 
@@ -116,7 +124,13 @@ pub fn World.fly(self) -> List<Event?> {
   events
 }
 
-fn random_control(edit _rng: Rng) -> Control { :cancel }
+fn random_control(edit rng: Rng) -> Control {
+  match rng.below(5) {
+    0 => :cancel
+    1 | 2 => :hold
+    else => :release
+  }
+}
 
 const opposites = [[Action.take_off, :land], [Action.start_camera, :stop_camera]]
 
