@@ -112,6 +112,12 @@ pub fn Machine.release(edit self, run: Run) fails Refusal {
   if standing.is_held { @queue.put(run, standing.urgency) }
 }
 
+// Puts a run behind the others of `urgency`, unless it has that already. A held run stays held.
+pub fn Machine.set_urgency(edit self, run: Run, urgency: Int) fails Refusal {
+  standing = @standing_of(run)
+  if standing.urgency != urgency { @queue.put(run, urgency, standing.is_held) }
+}
+
 fn Machine.standing_of(self, run: Run) -> Standing fails Refusal {
   @queue.standings.get(run) else fail :unknown_run
 }

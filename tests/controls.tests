@@ -1,5 +1,5 @@
 // A pilot's controls over runs, each tried on a survey that has just taken its first photo.
-import missions { Drone, Machine, MissionId, Point, Run, Scope, Script }
+import missions { Drone, Machine, MissionId, Point, Run, Scope, Script, Settings }
 import ./worlds { Control }
 
 const going_up: List<Text> = ["take off", "entered flight", "start camera", "entered camera"]
@@ -13,6 +13,7 @@ type Field {
   drone: Drone = Drone.new(10_000),
   survey: Run,
   look: MissionId,
+  plot: MissionId,
   battery: MissionId,
 }
 
@@ -26,19 +27,26 @@ fn Field.new() -> Field {
 
   photo = script.add_routine([:act(:photograph(Point {}))])
   line = script.add_routine([:repeat(3, Point { east: 50 }, photo)])
+  row = script.add_routine([:repeat(2, Point { east: 5 }, photo)])
+  rows = script.add_routine([:repeat(2, Point { north: 5 }, row)])
   survey = script.add_mission("survey", [:inside([flight, camera, high], line)])
   look = script.add_mission("look", [:inside([flight, camera, zoomed], photo)])
+  plot = script.add_mission("plot", [:inside([flight, camera, zoomed], rows)])
   battery = script.add_mission("battery", [:act(:swap_battery)])
 
   var machine = Machine.new(script)
   run = machine.request(survey)
-  var field = Field { machine, survey: run, look, battery }
+  var field = Field { machine, survey: run, look, plot, battery }
   _ = field.fly_until("photograph (0, 0)")
   field
 }
 
 fn Field.request_look(edit self, urgency: Int) -> ignorable Run {
   @machine.request(@look, urgency, Point { east: 3, north: 4 })
+}
+
+fn Field.request_plot(edit self, urgency: Int) -> Run {
+  @machine.request(@plot, urgency, Point { east: 200, north: 200 })
 }
 
 // Returns the events up to and including `last`, and has the drone obey the commands. Having no
@@ -129,6 +137,60 @@ test "second thoughts: a run is only suspended if it's still held or outranked" 
   ]
 }
 
+test "two runs take turns" {
+  var field = Field.new()
+  plot = field.request_plot(1)
+  var log = field.fly_until("photograph (200, 200)")
+  field.machine.set_urgency(field.survey, 2)
+  log += field.fly_until("photograph (50, 0)")
+  field.machine.set_urgency(field.survey, 1)
+  log += field.fly_until("photograph (200, 205)")
+  field.machine.hold(plot)
+  log += field.fly_until("none")
+  field.machine.release(plot)
+  log += field.fly_until("none")
+
+  high = Settings { height: 60 }
+  zoomed = Settings { zoom: 4 }
+  photos: List<(i32, i32, Settings)> = [
+    (0, 0, high),
+    (200, 200, zoomed),
+    (50, 0, high),
+    (205, 200, zoomed),
+    (200, 205, zoomed),
+    (100, 0, high),
+    (205, 205, zoomed),
+  ]
+
+  expect field.drone.photos.map(photo => (photo.place.east, photo.place.north, photo.settings))
+    == photos
+  expect log.count(line => line == "land") == 2
+}
+
+test "a release doesn't interrupt an equal" {
+  var field = Field.new()
+  plot = field.request_plot(0)
+  look = field.request_look(0)
+  field.machine.hold(field.survey)
+  var log = field.fly_until("photograph (200, 200)")
+  field.machine.release(field.survey)
+  field.machine.release(plot)
+  field.machine.set_urgency(look, 0)
+
+  log += field.fly_until("none")
+  expect log.filter(line => line.starts_with("finished"))
+    == ["finished plot", "finished look", "finished survey"]
+  expect not log.has("suspended plot") and log.count(line => line == "land") == 1
+}
+
+test "a held run stays held, whatever its urgency" {
+  var field = Field.new()
+  field.machine.hold(field.survey)
+  field.machine.set_urgency(field.survey, each(Int.min_value(), Int.max_value()))
+  expect field.fly_until("none") == ["suspended survey", "height 30 m", "exited high"] + coming_down
+  expect field.request_look(0).number == 1
+}
+
 test "a running run that's held and released gives way to an equal" {
   var field = Field.new()
   field.request_look(0)
@@ -180,7 +242,7 @@ fn Field.expect_refusal(self, control: Control, run: Run) {
 }
 
 test "a run that's over, or isn't from this machine, is refused" {
-  control = each(Control.cancel, :hold, :release)
+  control = each(Control.cancel, :hold, :release, :set_urgency(0), :set_urgency(5))
   var field = Field.new()
   finished = field.request_look(1)
   _ = field.fly_until("finished look")

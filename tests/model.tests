@@ -80,6 +80,10 @@ fn Model.control(edit self, control: Control, run: Run) -> Bool {
       place = @line.remove(at)
       @line.push(Place { ..place, is_held: false })
     }
+    :set_urgency(urgency) => if @line[at].urgency != urgency {
+      place = @line.remove(at)
+      @line.push(Place { ..place, urgency })
+    }
   }
 
   true

@@ -1,5 +1,6 @@
 // The rules in NOTES.md, checked from the events alone, in case the plain machine shares a mistake.
 import missions { Drone, Event, Photo, Point, Run, ScopeId, Settings }
+import random
 import ./farm { Farm }
 import ./worlds { World }
 
@@ -101,4 +102,33 @@ test "however it's interrupted, the drone takes every photo once, as planned" (
 
   expect drone.photos.sorted_by(photo => photo.place.north) == survey + looks
   expect not drone.is_flying and not drone.is_camera_on
+}
+
+test "under any controls, a run takes its photos in order, and none while held or canceled" (
+  seed: u32,
+) {
+  var rng = random.new(u64(seed)), farm = Farm.new(), drone = Drone.new(1_000_000)
+
+  // Each survey's photos are as far north as its number.
+  runs =
+    List.filled_by(6, north => farm.machine.request(farm.survey, 0, Point { north: i32(north) }))
+  var taken = [0; 6], is_held = [false; 6], is_canceled = [false; 6]
+  for _ in 0..300 {
+    if rng.below(4) == 0 {
+      control = worlds.random_control(edit rng)
+      at = rng.below(runs.size)
+      control.apply(edit farm.machine, runs[at]) catch :unknown_run {}
+      if control is :cancel { is_canceled[at] = true }
+      if control is :hold | :release { is_held[at] = control is :hold }
+    }
+
+    event = farm.machine.next()
+    if event is some(:finished(run)) { expect taken[run.number] == 3 }
+    if event is some(:command(command)) { drone.obey(command) }
+    if event is some(:command(:act(:photograph(place)))) {
+      expect not is_held[place.north] and not is_canceled[place.north]
+      expect place.east == 10 * taken[place.north] and drone.settings == Settings { height: 40 }
+      taken[place.north] += 1
+    }
+  }
 }

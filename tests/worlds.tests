@@ -10,13 +10,14 @@ pub const defaults = Settings { height: 1, speed: 2, zoom: 0, band: :thermal }
 
 pub data Request { mission: MissionId, urgency: Int, origin: Point }
 
-pub type Control = cancel | hold | release
+pub type Control = cancel | hold | release | set_urgency(Int)
 
 pub fn Control.apply(self, edit machine: Machine, run: Run) {
   match self {
     :cancel => machine.cancel(run)
     :hold => machine.hold(run)
     :release => machine.release(run)
+    :set_urgency(urgency) => machine.set_urgency(run, urgency)
   }
 }
 
@@ -124,11 +125,12 @@ pub fn World.fly(self) -> List<Event?> {
   events
 }
 
-fn random_control(edit rng: Rng) -> Control {
-  match rng.below(5) {
+pub fn random_control(edit rng: Rng) -> Control {
+  match rng.below(8) {
     0 => :cancel
     1 | 2 => :hold
-    else => :release
+    3 | 4 => :release
+    else => :set_urgency(rng.below(5))
   }
 }
 
