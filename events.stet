@@ -6,6 +6,12 @@ import ./script { MissionId, ScopeId }
 // One request to fly a mission. A machine numbers its requests from 0.
 pub data Run { mission: MissionId, number: Int }
 
+// Where the news so far leaves a run.
+pub type Progress = unstarted | running | suspended
+
+// A line in the list of a machine's runs.
+pub data RunStatus { run: Run, urgency: Int, is_held: Bool, progress: Progress }
+
 pub type Event =
   | command(Command)
   // The last command of the scope's entry or exit has been emitted.

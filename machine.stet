@@ -4,7 +4,7 @@ part proofs/machine
 
 import ./call_stack { CallStack, can_start_all, starts_of }
 import ./commands { Action, Command, Point, Settings }
-import ./events { Event, Run }
+import ./events { Event, Progress, Run, RunStatus }
 import ./observer { Observer, Plan, is_first }
 import ./run_queue { RunQueue, Standing }
 import ./scope_tree { NodeId, ScopeTree, next_id, one_deeper_is_child, parent_is_inside, root }
@@ -18,6 +18,11 @@ type Job {
   stack: CallStack,
   // It's deeper than `stack.top.node` if the mission was partway through closing several scopes.
   suspended_in: NodeId? = none,
+}
+
+// That of a job that isn't running.
+fn Job.progress(self) -> Progress {
+  if @suspended_in is none { :unstarted } else { :suspended }
 }
 
 pub type Machine {
@@ -116,6 +121,23 @@ pub fn Machine.release(edit self, run: Run) fails Refusal {
 pub fn Machine.set_urgency(edit self, run: Run, urgency: Int) fails Refusal {
   standing = @standing_of(run)
   if standing.urgency != urgency { @queue.put(run, urgency, standing.is_held) }
+}
+
+// Lists the runs that the controls would accept. Those that aren't held come first, in the order
+// that they'd be chosen, and the held ones follow by number.
+pub fn Machine.runs(self) -> List<RunStatus> {
+  @queue.in_order().map(run => {
+    Standing { urgency, is_held, .. } = @queue.standings[run]
+    RunStatus { run, urgency, is_held, progress: @progress_of(run) }
+  })
+}
+
+fn Machine.progress_of(self, run: Run) -> Progress {
+  if @current is some(job) and job.run == run {
+    return if @is_running { :running } else { job.progress() }
+  }
+
+  @waiting[run].progress()
 }
 
 fn Machine.standing_of(self, run: Run) -> Standing fails Refusal {

@@ -28,7 +28,9 @@ pub type Step = script.Step
 
 pub type Event = events.Event
 pub type Machine = machine.Machine
+pub type Progress = events.Progress
 pub type Run = events.Run
+pub type RunStatus = events.RunStatus
 
 pub type Drone = drone.Drone
 pub type Fault = drone.Fault

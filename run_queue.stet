@@ -54,3 +54,9 @@ internal fn RunQueue.remove(edit self, run: Run) {
   if not standing.is_held { _ = @ready.remove(standing.rank()) }
   @first = @ready.last()?.value
 }
+
+// The runs that aren't held, in the order that they'd be chosen, and then the held ones by number.
+internal fn RunQueue.in_order(self) -> List<Run> {
+  held = @standings.filter((_, standing) => standing.is_held).keys()
+  @ready.values().reversed() + held.sorted_by(run => run.number)
+}

@@ -29,6 +29,7 @@ test "a held run is passed over, and one that's put again goes behind its equals
   var queue = queue_of([1, 0, 0, -1])
   queue.put(run(0), 1, is_held: true)
   queue.put(run(1), 0)
+  expect queue.in_order() == [run(2), run(1), run(3), run(0)]
   expect queue.drain() == [2, 1, 3]
   expect queue.standings.keys() == [run(0)]
 }

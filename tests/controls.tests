@@ -1,5 +1,7 @@
 // A pilot's controls over runs, each tried on a survey that has just taken its first photo.
-import missions { Drone, Machine, MissionId, Point, Run, Scope, Script, Settings }
+import missions {
+  Drone, Machine, MissionId, Point, Progress, Run, RunStatus, Scope, Script, Settings,
+}
 import ./worlds { Control }
 
 const going_up: List<Text> = ["take off", "entered flight", "start camera", "entered camera"]
@@ -62,11 +64,17 @@ fn Field.fly_until(edit self, last: Str) -> List<Text> {
   log
 }
 
+fn status(run: Run, progress: Progress, urgency: Int = 0, is_held: Bool = false) -> RunStatus {
+  RunStatus { run, urgency, is_held, progress }
+}
+
 test "rain: a held run stays down until it's released" {
   var field = Field.new()
   for _ in 0..each(1, 2) { field.machine.hold(field.survey) }
+  expect field.machine.runs() == [status(field.survey, :running, is_held: true)]
   expect field.fly_until("none") == ["suspended survey", "height 30 m", "exited high"] + coming_down
   for _ in 0..3 { expect field.machine.next() is none }
+  expect field.machine.runs() == [status(field.survey, :suspended, is_held: true)]
 
   field.machine.release(field.survey)
   expect field.fly_until("entered camera") == going_up
@@ -82,6 +90,7 @@ test "rain: a held run stays down until it's released" {
   ]
 
   expect field.fly_until("none") == coming_down
+  expect field.machine.runs().is_empty()
 }
 
 test "the wrong field: a canceled run's shared scopes are left alone" {
@@ -98,7 +107,7 @@ test "the wrong field: a canceled run's shared scopes are left alone" {
 
 test "two alarms, and then dusk: cancellations wait for the landing, and come in order" {
   var field = Field.new()
-  field.machine.request(field.battery, urgency: 1)
+  first = field.machine.request(field.battery, urgency: 1)
   second = field.machine.request(field.battery, urgency: 1)
   expect field.fly_until("fly to (0, 0)") == [
     "suspended survey", "height 30 m", "exited high", "stop camera", "exited camera",
@@ -107,6 +116,7 @@ test "two alarms, and then dusk: cancellations wait for the landing, and come in
 
   field.machine.cancel(second)
   field.machine.cancel(field.survey)
+  expect field.machine.runs() == [status(first, :unstarted, urgency: 1)]
   expect field.fly_until("none") == [
     "land", "exited flight", "canceled battery", "canceled survey", "started battery",
     "swap battery", "finished battery", "none",
@@ -176,6 +186,8 @@ test "a release doesn't interrupt an equal" {
   field.machine.release(field.survey)
   field.machine.release(plot)
   field.machine.set_urgency(look, 0)
+  expect field.machine.runs()
+    == [status(plot, :running), status(look, :unstarted), status(field.survey, :suspended)]
 
   log += field.fly_until("none")
   expect log.filter(line => line.starts_with("finished"))
@@ -225,6 +237,7 @@ test "after the last photo, a held run finishes" {
   _ = field.fly_until("photograph (100, 0)")
   field.machine.hold(field.survey)
   expect field.fly_until("none") == ["finished survey", "height 30 m", "exited high"] + coming_down
+  expect field.machine.runs().is_empty()
 }
 
 test "after the last photo, a canceled run doesn't finish" {
@@ -232,12 +245,14 @@ test "after the last photo, a canceled run doesn't finish" {
   _ = field.fly_until("photograph (100, 0)")
   field.machine.cancel(field.survey)
   expect field.fly_until("none") == ["canceled survey", "height 30 m", "exited high"] + coming_down
+  expect field.machine.runs().is_empty()
 }
 
 // Tries the control on a copy of the field, which then has to go on just as the field does.
 fn Field.expect_refusal(self, control: Control, run: Run) {
   var tried = copy self, untried = copy self
   expect control.apply(edit tried.machine, run) fails :unknown_run
+  expect tried.machine.runs() == untried.machine.runs()
   expect tried.fly_until("none") == untried.fly_until("none")
 }
 

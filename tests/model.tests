@@ -1,6 +1,6 @@
 // A slow, plain machine to compare the real one with. It writes each mission out in full, keeps
 // open scopes in lists, and works settings out from the defaults every time.
-import missions { Action, Event, Machine, Point, Run, ScopeId, Setting, Step }
+import missions { Action, Event, Machine, Point, Run, RunStatus, ScopeId, Setting, Step }
 import ./worlds { Control, Request, World }
 
 type Token = open(ScopeId) | close | act(Action)
@@ -94,6 +94,19 @@ fn Model.not_held(self) -> List<Place> {
 }
 
 fn Model.chosen(self) -> Run? { @not_held().first()?.run }
+
+fn Model.runs(self) -> List<RunStatus> {
+  held = @line.filter(place => place.is_held).sorted_by(place => place.run.number)
+  (@not_held() + held).map(place => RunStatus {
+    run: place.run,
+    urgency: place.urgency,
+    is_held: place.is_held,
+    progress: match @jobs.first_where(job => job.run == place.run) {
+      some(job) => if job.has_started { :suspended } else { :unstarted }
+      none => :running
+    },
+  })
+}
 
 fn Model.next(edit self) -> Event? {
   if @pending.is_empty() {
@@ -208,10 +221,11 @@ test "the machine agrees with the plain one, event for event" (seed: u32) {
         }
       }
 
+      expect machine.runs() == model.runs()
       expect machine.next() == model.next()
     }
 
     while model.next() is some(event) { expect machine.next() == event }
-    expect machine.next() is none
+    expect machine.next() is none and machine.runs() == model.runs()
   }
 }
