@@ -1,5 +1,5 @@
 // Times the machine, and exits with 1 if a switch pays for more than the scopes that differ.
-import missions { Machine, MissionId, Point, RoutineId, Scope, ScopeId, Script }
+import missions { Machine, MissionId, Point, RoutineId, Run, Scope, ScopeId, Script }
 
 // A switch that visited every shared scope or other mission would be hundreds of times slower, so
 // this can leave plenty of room for a noisy computer.
@@ -51,8 +51,23 @@ fn interrupt_and_resume(edit machine: Machine, interruption: MissionId) {
   run_until_mission_has_control(edit machine)
 }
 
-// Prints and returns the best time for an interruption and the resumption after it, in nanoseconds.
-fn time_switch(load: Load) -> F64 {
+// Switches to a suspended run and back by the controls. Those that are used after each event of the
+// first switch leave it heading the same way, so they mustn't have it planned again.
+fn take_turns(edit machine: Machine, other: Run) {
+  machine.set_urgency(other, 1)
+  while machine.next() is some(event) and event is not :started(_) | :resumed(_) {
+    machine.hold(other)
+    machine.release(other)
+  }
+
+  machine.set_urgency(other, -1)
+  machine.cancel(machine.request(other.mission, urgency: -1))
+  run_until_mission_has_control(edit machine)
+}
+
+// Prints and returns the best times for a switch and the one back, in nanoseconds: for an
+// interruption, and then by the controls.
+fn time_switches(load: Load) -> (F64, F64) {
   var script = Script.new()
   shared = add_scopes(edit script, load.shared, 20)
   high = add_scopes(edit script, load.own, 40)
@@ -64,10 +79,24 @@ fn time_switch(load: Load) -> F64 {
   survey = script.add_mission("survey", [:act(:swap_battery), :call(deep_photo)])
   look = script.add_mission("look", [:inside(shared + low, photo)])
 
-  var machine = Machine.new(script), best = F64.infinity()
+  var machine = Machine.new(script)
   for urgency in -load.suspended..0 { fly_to_first_photo(edit machine, survey, urgency) }
   for _ in 0..load.queued { machine.request(look, urgency: -1) }
   fly_to_first_photo(edit machine, survey, 0)
+
+  interrupted = best_time(() => interrupt_and_resume(edit machine, look))
+  other = machine.request(look, urgency: -1)
+  controlled = best_time(() => take_turns(edit machine, other))
+
+  while machine.next() is not none {}
+  Console.print(
+    "{load}: {interrupted.to_fixed(0)} ns there and back, {controlled.to_fixed(0)} ns by the controls"
+  )
+  (interrupted, controlled)
+}
+
+fn best_time<E>(work: fn() fails E) -> F64 fails E {
+  var best = F64.infinity()
 
   // Rounds are short, so that some of them run undisturbed on a busy computer.
   deadline = Clock.monotonic() + 200ms
@@ -75,15 +104,13 @@ fn time_switch(load: Load) -> F64 {
     start = Clock.monotonic()
     var count = 0
     while Clock.monotonic() - start < 1ms or count == 0 {
-      for _ in 0..100 { interrupt_and_resume(edit machine, look) }
+      for _ in 0..100 { work() }
       count += 100
     }
 
     best = min(best, nanoseconds_since(start) / F64(count))
   }
 
-  while machine.next() is not none {}
-  Console.print("{load}: {best.to_fixed(0)} ns there and back")
   best
 }
 
@@ -113,7 +140,7 @@ fn main() -> u8 {
   time_survey(0)
   time_survey(2)
 
-  smallest = time_switch(Load {})
+  smallest = time_switches(Load {})
   loads = [
     Load { shared: 1_000_000 },
     Load { own: 1000 },
@@ -123,7 +150,9 @@ fn main() -> u8 {
   ]
 
   for load in loads {
-    if time_switch(load) > smallest * F64(load.own) * allowed_slowdown {
+    times = time_switches(load)
+    allowed = F64(load.own) * allowed_slowdown
+    if times.0 > smallest.0 * allowed or times.1 > smallest.1 * allowed {
       Log.line("a switch is paying for more than the scopes that differ, with {load}")
       return 1
     }

@@ -84,3 +84,22 @@ test "many suspended runs of one mission each go on where they stopped" {
 
   expect remaining_commands(edit machine) == legs(2).reversed().map(action => Command.act(action))
 }
+
+test "many held runs each go on where they stopped, in the order that they're released" {
+  var script = Script.new()
+  leg = script.add_routine([:act(:fly_to(Point {}))])
+  row = script.add_mission("", [:repeat(3, Point { north: 1 }, leg)])
+
+  var machine = Machine.new(script)
+  for at in 0..many {
+    east = i32(at)
+    run = machine.request(row, origin: Point { east })
+    expect machine.next_command() == :act(:fly_to(Point { east }))
+    expect machine.next_command() == :act(:fly_to(Point { east, north: 1 }))
+    machine.hold(run)
+  }
+
+  expect machine.next_command() is none
+  for status in machine.runs() { machine.release(status.run) }
+  expect remaining_commands(edit machine) == legs(2).map(action => Command.act(action))
+}
