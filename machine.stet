@@ -5,7 +5,7 @@ part proofs/machine
 import ./call_stack { CallStack, can_start_all, starts_of }
 import ./commands { Action, Command, Point, Settings }
 import ./events { Event, Progress, Run, RunStatus }
-import ./observer { Observer, Plan, is_first }
+import ./observer { Control, Observer, Plan, is_choice, is_first }
 import ./run_queue { RunQueue, Standing }
 import ./scope_tree { NodeId, ScopeTree, next_id, one_deeper_is_child, parent_is_inside, root }
 import ./script { MissionId, Refusal, ScopeId, Script, extended_reach, max_reach }
@@ -49,7 +49,12 @@ pub type Machine {
     job.run == run and @can_run(job) and @tree.is_inside(job.destination(), job.stack.top.node)
   }
   claim if @current is some(job) { @can_run(job) and not @waiting.has(job.run) }
-  claim every run: Run { @has_job_for(run) == @queue.standings.has(run) }
+  claim every run, _ in @queue.standings { @has_job_for(run) }
+  claim every run in @canceled.items() { run.number < @requests and not @queue.standings.has(run) }
+  // No job is kept for a run that has been reported over.
+  claim every run: Run {
+    if @has_job_for(run) { @queue.standings.has(run) or @canceled.items().has(run) }
+  }
 
 pub fn Machine.new(take script: Script) -> Machine {
   claim never panics except [next_id]
@@ -84,7 +89,7 @@ pub fn Machine.request(
   claim every observer: Observer {
     if succeeds and (old self).agrees_with(observer) {
       @agrees_with(observer.after_request(result, urgency, @first_scopes(mission)))
-        and every other, _ in observer.unfinished { other.number < result.number }
+        and result.number == observer.requests
     }
   }
 
@@ -100,6 +105,8 @@ pub fn Machine.request(
 
 // Ends a run. The news of it is the next event, or else follows the entry or exit that's under way.
 pub fn Machine.cancel(edit self, run: Run) fails Refusal {
+  claim @obeys(old self, :cancel, run, succeeds)
+
   _ = @standing_of(run)
   @queue.remove(run)
   @canceled.push_back(run)
@@ -107,18 +114,24 @@ pub fn Machine.cancel(edit self, run: Run) fails Refusal {
 
 // Keeps a run from starting or resuming. If it's running and has more to do, it's suspended.
 pub fn Machine.hold(edit self, run: Run) fails Refusal {
+  claim @obeys(old self, :hold, run, succeeds)
+
   standing = @standing_of(run)
   if not standing.is_held { @queue.put(run, standing.urgency, is_held: true) }
 }
 
 // Lets a held run go on where it stopped, behind the others of its urgency.
 pub fn Machine.release(edit self, run: Run) fails Refusal {
+  claim @obeys(old self, :release, run, succeeds)
+
   standing = @standing_of(run)
   if standing.is_held { @queue.put(run, standing.urgency) }
 }
 
 // Puts a run behind the others of `urgency`, unless it has that already. A held run stays held.
 pub fn Machine.set_urgency(edit self, run: Run, urgency: Int) fails Refusal {
+  claim @obeys(old self, :set_urgency(urgency), run, succeeds)
+
   standing = @standing_of(run)
   if standing.urgency != urgency { @queue.put(run, urgency, standing.is_held) }
 }
@@ -155,9 +168,18 @@ pub fn Machine.next(edit self) -> Event? {
       and identical(self, Machine { ..old self, winder: @winder })
   }
 
-  // At any other time, a running mission that has more to do gives way to it at once.
+  // At any other time, a cancellation is reported at once.
+  claim if not (old @winder).is_crossing() and (old @canceled).items().first() is some(run) {
+    result == :canceled(run)
+  }
+
+  // After those, a running mission that has more to do gives way if it's held or outranked.
   claim if old @is_running and old @current is some(job) and not job.stack.is_finished(@script) {
-    (old @winder).is_crossing() or (old self).has_most_urgent() or result == :suspended(job.run)
+    every observer: Observer {
+      if (old self).is_free_to_choose() and (old self).agrees_with(observer) {
+        is_first(job.run, observer.places) or result == :suspended(job.run)
+      }
+    }
   }
 
   if @winder.is_crossing() { return @continue_crossing() }
@@ -216,7 +238,7 @@ fn Machine.should_suspend(self) -> Bool {
 }
 
 fn Machine.suspend(edit self) -> Event {
-  proved require @is_running, not @winder.is_crossing(), @needs_switch()
+  proved require @is_running, @is_free_to_choose(), @needs_switch()
 
   claim @keeps_the_rules(old self, result)
 
@@ -229,9 +251,9 @@ fn Machine.suspend(edit self) -> Event {
 // Plans from wherever the drone is now, which may be partway through another switch. If every run
 // is held, the plan is to exit every scope.
 fn Machine.plan_switch(edit self) {
-  proved require not @is_running, not @winder.is_crossing(), @needs_switch()
+  proved require not @is_running, @is_free_to_choose(), @needs_switch()
 
-  claim @has_most_urgent()
+  claim not @needs_switch()
   claim every observer: Observer {
     if (old self).agrees_with(observer) { @agrees_with(observer) }
   }
@@ -253,7 +275,10 @@ fn Machine.continue_crossing(edit self) -> Event? {
   proved require @winder.is_crossing()
 
   claim every observer: Observer {
-    if (old self).has_told(observer) { observer.allows(result, @script) }
+    if (old self).has_told(observer)
+        and (@canceled.is_empty() or (old self).agrees_with(observer)) {
+      observer.allows(result, @script)
+    }
   }
 
   claim every observer: Observer {
@@ -264,7 +289,7 @@ fn Machine.continue_crossing(edit self) -> Event? {
 }
 
 fn Machine.continue_switch(edit self) -> Event? {
-  proved require not @is_running, not @winder.is_crossing(), @has_most_urgent()
+  proved require not @is_running, @is_free_to_choose(), not @needs_switch()
 
   claim @keeps_the_rules(old self, result)
 
@@ -288,7 +313,7 @@ fn Machine.continue_switch(edit self) -> Event? {
 }
 
 fn Machine.continue_mission(edit self) -> Event? {
-  proved require @is_running, not @winder.is_crossing(), not @should_suspend()
+  proved require @is_running, @is_free_to_choose(), not @should_suspend()
 
   claim never panics except [next_id]
   claim @keeps_the_rules(old self, result)
@@ -306,7 +331,7 @@ fn Machine.continue_mission(edit self) -> Event? {
     invariant @tree.is_child(job.stack.top.node, @winder.node)
       or @tree.is_inside(@winder.node, job.stack.top.node)
     invariant every _, other in @waiting { @can_run(other) }
-    invariant job.stack.is_finished(@script) or @has_most_urgent()
+    invariant job.stack.is_finished(@script) or not @needs_switch()
 
     if job.stack.is_finished(@script) { return @finish() }
     if job.stack.step(@starts[job.run.mission], job.origin, @script, edit @tree) is some(action) {
@@ -334,7 +359,7 @@ fn Machine.continue_mission(edit self) -> Event? {
 
 // Plans to exit every scope, which a switch to another job replaces.
 fn Machine.finish(edit self) -> Event {
-  proved require @is_running, not @winder.is_crossing()
+  proved require @is_running, @is_free_to_choose()
 
   claim @keeps_the_rules(old self, result)
 
@@ -347,6 +372,10 @@ fn Machine.finish(edit self) -> Event {
 
 // If the run was the current one, this plans to exit every scope, as `finish` does.
 fn Machine.report_canceled(edit self) -> Event {
+  proved require not @winder.is_crossing(), not @canceled.is_empty()
+
+  claim @keeps_the_rules(old self, result)
+
   run = @canceled.pop_front() else panic("a run has been canceled")
   if @current?.run == run {
     @current = none

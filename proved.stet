@@ -6,13 +6,25 @@ import ./commands { Action, Point }
 import ./drone { Drone }
 import ./events { Event, Run }
 import ./machine { Machine }
-import ./observer { Observer }
+import ./observer { Control, Observer }
 import ./scope_tree { next_id }
-import ./script { MissionId, ScopeId, Script }
+import ./script { MissionId, Refusal, ScopeId, Script }
 
-pub type Call = request(MissionId, Int, Point) | next
+pub type Call = request(MissionId, Int, Point) | control(Control, Run) | next
 
-// For any script, and any requests at any times, every event keeps the rules in observer.stet.
+fn use_control(edit machine: Machine, control: Control, run: Run) fails Refusal {
+  claim machine.obeys(old machine, control, run, succeeds)
+
+  match control {
+    :cancel => machine.cancel(run)
+    :hold => machine.hold(run)
+    :release => machine.release(run)
+    :set_urgency(urgency) => machine.set_urgency(run, urgency)
+  }
+}
+
+// For any script, and any requests and controls at any times, every event keeps the rules in
+// observer.stet.
 pub fn every_flight_keeps_the_rules(script: Script, calls: [Call]) -> ProofOnly<Bool> {
   claim result
 
@@ -25,9 +37,17 @@ pub fn every_flight_keeps_the_rules(script: Script, calls: [Call]) -> ProofOnly<
     match call {
       :request(mission, urgency, origin) => {
         _run = machine.request(mission, urgency, origin) catch _ { continue }
-        spec is_allowed = is_allowed
-          and every other, _ in observer.unfinished { other.number < _run.number }
+        spec is_allowed = is_allowed and _run.number == observer.requests
         spec observer = observer.after_request(_run, urgency, machine.first_scopes(mission))
+      }
+      :control(control, run) => {
+        use_control(edit machine, control, run) catch _ {
+          spec is_allowed = is_allowed and not observer.places.has(run)
+          continue
+        }
+
+        spec is_allowed = is_allowed and observer.places.has(run)
+        spec observer = observer.after_control(control, run)
       }
       :next => {
         _event = machine.next()
@@ -64,6 +84,10 @@ pub fn every_mission_resumes_as_it_was(
         _run = machine.request(mission, urgency, origin) catch _ { continue }
         spec observer = observer.after_request(_run, urgency, machine.first_scopes(mission))
       }
+      :control(control, run) => {
+        use_control(edit machine, control, run) catch _ { continue }
+        spec observer = observer.after_control(control, run)
+      }
       :next => {
         event = machine.next()
         if event is some(:command(command)) {
@@ -81,7 +105,13 @@ pub fn every_mission_resumes_as_it_was(
 
         proof only_actions_change_the_level(observer, event, script, :flight)
         proof only_actions_change_the_level(observer, event, script, :camera)
+        prove if event is some(:suspended(_)) {
+          observer.after(event).open == observer.open and observer.after(event).sent.is_empty()
+        }
+
         spec observer = observer.after(event)
+        prove follows(observer, script, start, state)
+        prove remembers(observer, script, start, suspended_with)
       }
     }
   }

@@ -2,6 +2,7 @@
 
 import sorted { SortedMap }
 import ./events { Run }
+import ./observer { Place, is_choice }
 
 // Of two runs with the same urgency, the one with the lower `turn` goes first.
 internal data Standing { urgency: Int, turn: Turn, is_held: Bool }
@@ -31,10 +32,27 @@ internal type RunQueue {
       and standing.rank() == entry.key
   }
 
+internal spec fn RunQueue.agrees_with(self, places: SpecMap<Run, Place>) -> Bool {
+  claim if result { is_choice(@first, places) }
+
+  every run: Run { places.get(run) == @place_of(run) }
+}
+
+spec fn RunQueue.place_of(self, run: Run) -> Place? {
+  standing = try @standings.get(run)
+  Place { urgency: standing.urgency, is_held: standing.is_held, turn: standing.turn }
+}
+
 internal fn RunQueue.new() -> RunQueue { RunQueue {} }
 
 // Adds a run, or moves it, so that it's behind the others of its urgency.
 internal fn RunQueue.put(edit self, run: Run, urgency: Int, is_held: Bool = false) {
+  claim @next_turn == old @next_turn + 1
+  claim @standings.get(run) == Standing { urgency, turn: old @next_turn, is_held }
+  claim every other: Run {
+    other == run or @standings.get(other) == (old @standings).get(other)
+  }
+
   standing = Standing { urgency, turn: @next_turn, is_held }
   @next_turn += 1
   if @standings.put(run, standing) is some(earlier) and not earlier.is_held {
@@ -49,6 +67,10 @@ internal fn RunQueue.remove(edit self, run: Run) {
   proved require @standings.has(run)
 
   claim never panics
+  claim not @standings.has(run)
+  claim every other: Run {
+    other == run or @standings.get(other) == (old @standings).get(other)
+  }
 
   standing = @standings.swap_remove(run) else panic("the run is in the queue")
   if not standing.is_held { _ = @ready.remove(standing.rank()) }

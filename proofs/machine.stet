@@ -32,46 +32,46 @@ internal spec fn Machine.flies(self, script: Script) -> Bool { identical(@script
 // Whether the events so far could have left an observer like this.
 internal spec fn Machine.agrees_with(self, observer: Observer) -> Bool {
   @has_told(observer)
-    and (@is_running or @winder.is_crossing() == (observer.unfinished_at_first_command is not none))
+    and if observer.places_at_first_command is none {
+      not @winder.is_crossing()
+    } else {
+      @is_running or @winder.is_crossing()
+    }
 }
 
 // The part of that which also holds when an entry or exit has begun, and has sent nothing yet.
 spec fn Machine.has_told(self, observer: Observer) -> Bool {
   @winder.has_told(observer, @script, @tree)
-    and @has_jobs_for(observer.unfinished)
+    and @has_jobs_for(observer.plans)
+    and @queue.agrees_with(observer.places)
+    and observer.canceled == @canceled.items()
+    and observer.requests == @requests
+    and observer.turns == @queue.next_turn
     and if @is_running {
       @current is some(job) and observer.running == job.run
     } else {
       observer.running is none
-        and if @winder.is_crossing() { @heads_for_first_of(observer.candidates()) }
+        and if @winder.is_crossing() { is_choice(@current?.run, observer.candidates()) }
     }
 }
 
-spec fn Machine.has_jobs_for(self, runs: SpecMap<Run, Plan>) -> Bool {
-  every run, job in @waiting { runs.get(run) == @plan_of(job) }
-    and every run, _ in runs { @has_job_for(run) }
-    and if @current is some(job) {
-      runs.get(job.run) is some(plan)
-        and plan.urgency == @plan_of(job)?.urgency
-        and (@is_running or plan == @plan_of(job))
-    }
+spec fn Machine.has_jobs_for(self, plans: SpecMap<Run, Plan>) -> Bool {
+  every run, job in @waiting { plans.get(run) == @plan_of(job) }
+    and if @current is some(job) { @is_running or plans.get(job.run) == @plan_of(job) }
 }
 
 spec fn Machine.has_job_for(self, run: Run) -> Bool { @current?.run == run or @waiting.has(run) }
 
-spec fn Machine.plan_of(self, job: Job) -> Plan? {
-  standing = try @queue.standings.get(job.run)
-  plan = Plan { urgency: standing.urgency, scopes: @tree.path(job.destination()) }
+spec fn Machine.plan_of(self, job: Job) -> Plan {
+  plan = Plan { scopes: @tree.path(job.destination()) }
   if job.suspended_in is none { return plan }
   Plan { ..plan, suspended_with: @script.settings_in(plan.scopes) }
 }
 
-spec fn Machine.heads_for_first_of(self, runs: SpecMap<Run, Plan>) -> Bool {
-  job = @current else return every run: Run { not runs.has(run) }
-  is_first(job.run, runs) and runs.get(job.run) == @plan_of(job)
+// Whether no entry, exit or news of a cancellation has to come first.
+spec fn Machine.is_free_to_choose(self) -> Bool {
+  not @winder.is_crossing() and @canceled.is_empty()
 }
-
-spec fn Machine.has_most_urgent(self) -> Bool { not @needs_switch() }
 
 internal spec fn Machine.first_scopes(self, mission: MissionId) -> [ScopeId] {
   start = @starts.get(mission) else return []
@@ -87,11 +87,30 @@ spec fn Machine.keeps_the_rules(self, earlier: Machine, event: Event?) -> Bool {
   }
 }
 
+// A control is accepted for just the runs that aren't over, and whoever has followed the machine
+// this far can go on following it. One that's refused changes nothing.
+internal spec fn Machine.obeys(
+  self,
+  earlier: Machine,
+  control: Control,
+  run: Run,
+  is_accepted: Bool,
+) -> Bool {
+  @flies(earlier.script)
+    and (is_accepted or identical(self, earlier))
+    and every observer: Observer {
+      if earlier.agrees_with(observer) {
+        is_accepted == observer.places.has(run)
+          and @agrees_with(observer.after_control(control, run))
+      }
+    }
+}
+
 proof fn own_action_keeps_the_rules(earlier: Machine, now: Machine, action: Action) {
-  require now.is_running, not now.winder.is_crossing(), now.flies(earlier.script)
+  require now.is_running, now.is_free_to_choose(), now.flies(earlier.script)
   require action.is_neutral()
   require every observer: Observer {
-    if earlier.agrees_with(observer) { now.agrees_with(observer) }
+    if earlier.agrees_with(observer) { now.agrees_with(observer) and observer.can_run_act() }
   }
 
   claim now.keeps_the_rules(earlier, :command(:act(action)))

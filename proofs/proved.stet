@@ -48,7 +48,7 @@ spec fn remembers(
   start: State,
   states: SpecMap<Run, State>,
 ) -> Bool {
-  every run, plan in observer.unfinished {
+  every run, plan in observer.plans {
     plan.suspended_with is none
       or (states.get(run) is some(state)
         and Toggle.flight.level_between(start, state) == Toggle.flight.level_in(plan.scopes, script)
