@@ -119,6 +119,72 @@ pub fn every_mission_resumes_as_it_was(
   proof_only(is_as_it_was)
 }
 
+// Whenever there's no next event, each accepted run is still held, or has been reported over
+// exactly once. No other run is ever reported.
+pub fn every_run_ends_once(script: Script, calls: [Call]) -> ProofOnly<Bool> {
+  claim result
+
+  var machine = Machine.new(script)
+  spec var log = RunLog {}
+  spec var is_settled = true
+  spec var observer = Observer { settings: script.defaults }
+  for call in calls {
+    invariant is_settled and machine.flies(script) and machine.agrees_with(observer)
+    invariant log.agrees_with(observer)
+
+    match call {
+      :request(mission, urgency, origin) => {
+        _run = machine.request(mission, urgency, origin) catch _ { continue }
+        spec log = log.after_request(_run)
+        spec observer = observer.after_request(_run, urgency, machine.first_scopes(mission))
+      }
+      :control(control, run) => {
+        use_control(edit machine, control, run) catch _ { continue }
+        proof log_follows_control(log, observer, control, run)
+        spec log = log.after_control(control, run)
+        spec observer = observer.after_control(control, run)
+      }
+      :next => {
+        _event = machine.next()
+        spec is_settled = is_settled and (_event is not none or log.is_settled())
+        proof log_follows_event(log, observer, _event, script)
+        spec log = log.after(_event)
+        spec observer = observer.after(_event)
+      }
+    }
+  }
+
+  proof_only(is_settled)
+}
+
+// What a caller would write down about its runs.
+spec data RunLog {
+  accepted: List<Run> = [],
+  is_held: SpecMap<Run, Bool> = SpecMap<Run, Bool>(),
+  reported: List<Run> = [],
+}
+
+spec fn RunLog.after_request(self, run: Run) -> RunLog {
+  RunLog { ..self, accepted: @accepted + [run] }
+}
+
+spec fn RunLog.after_control(self, control: Control, run: Run) -> RunLog {
+  if control is :set_urgency(_) { return self }
+  RunLog { ..self, is_held: @is_held.with_entry(run, control is :hold) }
+}
+
+spec fn RunLog.after(self, event: Event?) -> RunLog {
+  some(:finished(run) | :canceled(run)) = event else return self
+  RunLog { ..self, reported: @reported + [run] }
+}
+
+spec fn RunLog.is_settled(self) -> Bool {
+  every run: Run {
+    @reported.count_of(run) == Int(@accepted.has(run))
+      or (@reported.count_of(run) == 0 and @is_held.get(run) == true)
+  }
+}
+
 // A machine may only panic in `next_id`, and that doesn't while there's a 32-bit id left.
 pub fn every_id_can_be_used(count: u32) -> u32 {
   claim never panics

@@ -1,5 +1,6 @@
 // Why a mission resumes as it was: between routines, flight and the camera depend only on which
-// scopes are open, and a mission resumes in the scopes that it was suspended in.
+// scopes are open, and a mission resumes in the scopes that it was suspended in. And then, why each
+// run ends once.
 
 part of proved
 
@@ -68,4 +69,25 @@ proof fn only_actions_change_the_level(
   spec change = if event is some(:command(:act(action))) { toggle.level_after([action]) } else { 0 }
   claim toggle.level_seen_by(observer.after(event), script)
     == toggle.level_seen_by(observer, script) + change
+}
+
+// Each accepted run has a place, or is waiting for the news that it's canceled, or has been
+// reported.
+spec fn RunLog.agrees_with(self, observer: Observer) -> Bool {
+  every run in @accepted { run.number < observer.requests }
+    and every run, place in observer.places { not place.is_held or @is_held.get(run) == true }
+    and every run: Run {
+      Int(observer.places.has(run)) + observer.canceled.count_of(run) + @reported.count_of(run)
+        == Int(@accepted.has(run))
+    }
+}
+
+proof fn log_follows_control(log: RunLog, observer: Observer, control: Control, run: Run) {
+  require log.agrees_with(observer), observer.places.has(run)
+  claim log.after_control(control, run).agrees_with(observer.after_control(control, run))
+}
+
+proof fn log_follows_event(log: RunLog, observer: Observer, event: Event?, script: Script) {
+  require log.agrees_with(observer), observer.allows(event, script)
+  claim log.after(event).agrees_with(observer.after(event))
 }
