@@ -13,9 +13,9 @@ None.
 5. However runs are interrupted, canceled, held or reordered, each takes its own actions in order,
    with none lost, repeated or moved, until it finishes or is canceled. It takes none while it's
    held, or after it's canceled.
-6. A switch costs only the scopes that differ, however deep the shared scopes or the saved stack, and
-   in whatever order runs resume. Choosing the next mission may also cost the logarithm of the number
-   waiting, and a switch that's interrupted may have paid for its whole plan.
+6. A switch costs only the scopes that differ, however deep the shared scopes or the saved stack,
+   and in whatever order runs resume. Choosing the next mission may also cost the logarithm of the
+   number waiting, and a switch that's interrupted may have paid for its whole plan.
 7. A mission that has been accepted doesn't fail in flight on an offset or an id.
 8. So long as the drone has obeyed every command, a mission resumes with the camera on or off, and
    the drone in the air or on the ground, just as when it was suspended.
@@ -23,8 +23,8 @@ None.
    refuses a command for any reason but its charge.
 10. Whenever the machine has no next event, each accepted run is either still held or has been
     reported over exactly once, as finished or as canceled.
-11. A control may cost the logarithm of the number of runs, on average, and canceling may also pay to
-    free the run's saved calls.
+11. A control may cost the logarithm of the number of runs, on average, and canceling may also pay
+    to free the run's saved calls.
 12. Memory doesn't grow with the number of runs reported over, even while others stay held.
 
 ## Other rules
@@ -36,7 +36,8 @@ None.
   canceled first, it's reported as canceled.
 - A running mission is only suspended if it's still held or outranked when the machine next chooses.
 - News of a cancellation comes next, or straight after the news of an entry or exit that has sent a
-  command. Several come in the order that they were canceled. No new entry begins for a canceled run.
+  command. Several come in the order that they were canceled. No new entry begins for a canceled
+  run.
 - Holding a held run, releasing one that isn't held, or giving a run its present urgency changes
   nothing. A held run stays held when its urgency changes.
 - The controls refuse a run that has been canceled or reported finished, or that the machine never

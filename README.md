@@ -68,7 +68,12 @@ demo/main.stet adds a battery change. Try it with `stet build demo/main.stet -o 
 | `script.add_routine(steps)` | Adds steps for others to call: `:act`, `:call`, `:inside` and `:repeat`. |
 | `script.add_mission(name, steps)` | Adds steps that can be requested. |
 | `machine.request(mission, urgency, origin)` | Queues a mission, with its points measured from `origin`. It interrupts one of lower urgency. |
-| `machine.next()` | Returns the next command, or news of a scope or a mission. It's none when all is done. |
+| `machine.cancel(run)` | Ends the run that a request returned. It's reported as canceled, and never as finished. |
+| `machine.hold(run)` | Keeps a run from starting or resuming, and suspends it if it's running and has more to do. |
+| `machine.release(run)` | Lets a held run go on where it stopped. |
+| `machine.set_urgency(run, urgency)` | Has a run interrupt, or give way, by a new urgency. |
+| `machine.runs()` | Lists the runs that those four controls accept. Each has its urgency, whether it's held, and whether it's unstarted, running or suspended. |
+| `machine.next()` | Returns the next command, or news of a scope or a mission. It's none when every run is over or held, and every scope has been exited. |
 | `machine.next_command()` | Does the same, and skips the news. |
 | `machine.describe(event)` | Words an event for a log. |
 | `machine.settings()` | Returns the settings that the commands so far have left the drone with. |
@@ -77,6 +82,10 @@ demo/main.stet adds a battery change. Try it with `stet build demo/main.stet -o 
 The machine does no input or output, and assumes that each command is done before you ask for the
 next. Two missions share a scope if they reach it through the same scopes in the same order.
 NOTES.md has the finer rules.
+
+Requests, controls and the list can be used between any two events. To stay down for rain, hold
+every run: the drone exits all its scopes, and waits for a release or a request. A run that's
+released or given a different urgency goes behind the others of its urgency, even if it's running.
 
 Only a scope may take off, land, or start or stop the camera, because a switch undoes and redoes
 nothing but scopes. Steps may fly, photograph and swap the battery. Taken together, a scope's two
@@ -87,7 +96,8 @@ A switch doesn't restore the drone's position, so the flight home belongs in the
 lands, as above. If a step flies home, an interruption after it can leave the drone to land
 elsewhere.
 
-The three `add_` calls and `request` fail with a `Refusal`. That changes nothing, and uses up no id.
+The three `add_` calls, `request` and the controls fail with a `Refusal`. That changes nothing, and
+uses up no id.
 
 | Refusal | Why |
 |-|-|
@@ -95,31 +105,36 @@ The three `add_` calls and `request` fail with a `Refusal`. That changes nothing
 | `:unbalanced_scope` | The scope doesn't leave flight and the camera as it found them. |
 | `:too_far` | The offsets could pass 2,147,483,647 m. |
 | `:unknown_id` | An id is out of range for the script. |
+| `:unknown_run` | The run has been canceled or reported finished, or this machine never returned it. |
 
 If several steps are at fault, the first of them gives the reason. An id from another script isn't
-caught when it's in range, and names whatever has that number in this one.
+caught when it's in range, and names whatever has that number in this one. Nor is another
+machine's run, if both its number and its mission match one here.
 
 ## What a switch costs
 
-A stack of any depth is saved as one frame, and each mission's first scopes are worked out when the
-machine is made. So a switch never visits a shared scope. bench/main.stet measured these times for
-an interruption and the resumption after it, on a noisy computer:
+A stack of any depth is saved without copying, and each mission's first scopes are worked out when
+the machine is made. So a switch never visits a shared scope. bench/main.stet measured these times
+for an interruption and the resumption after it, on a noisy computer:
 
 | Shared scopes | Other scopes in each mission | Other missions, queued or suspended | There and back |
 |-:|-:|-:|-:|
-| 1 | 1 | 0 | 90 to 165 ns |
-| 1,000,000 | 1 | 0 | 90 to 165 ns |
+| 1 | 1 | 0 | 110 to 190 ns |
+| 1,000,000 | 1 | 0 | 110 to 190 ns |
 | 1 | 1,000 | 0 | 40 to 75 µs |
-| 1 | 1 | 100,000 | 260 to 370 ns |
+| 1 | 1 | 100,000 | 160 to 290 ns |
 
-The waiting missions are in a heap, so choosing the next takes time by the logarithm of their number.
+Each run has its own stack, so they can resume in any order at that cost. The runs are in a sorted
+map. A control on one picked at random takes 0.1 to 0.2 µs among 1,000 runs, 1 to 2 µs among a
+million, and 2 to 5 µs among ten million. A waiting run takes about 200 bytes and its saved calls.
+Once it's reported over, the calls are freed and the rest is reused.
 
 A switch is planned in full when it begins, at about 3 ns for each scope that differs. One that's
 interrupted has paid that for scopes that it never reached.
 
 `Machine.new` takes time and memory for each call and scope that each mission begins in, even if
-they all begin in the same ones. With 1,000 missions that begin 1,000 deep, that's 60 ms and 28 MB,
-and with 8,000 of each it's 3.4 s and 1.7 GB.
+they all begin in the same ones. With 1,000 missions that begin 1,000 deep, that's 20 ms and 21 MB,
+and with 8,000 of each it's 1.5 s and 1.3 GB.
 
 A machine keeps about 50 bytes for each different nesting of scopes that it has reached, for as long
 as it lives. Flying the same missions again adds none. But a short script can reach a great many: 22
@@ -127,14 +142,19 @@ routines that each call the one before in two different scopes come to 420 MB.
 
 ## What's proved, and what's tested
 
-These are proved of the events from `next`, for any script and any requests at any times.
-observer.stet and proved.stet state them.
+These are proved of the events from `next`, for any script and any requests and controls at any
+times. observer.stet and proved.stet state them.
 - **Entries and exits alternate** for every scope, and the innermost is closed first. When `next`
-  returns none, every accepted request has been reported finished and every scope has been exited.
+  returns none, every scope has been exited.
+- **Each run ends once.** When `next` returns none, each accepted run is still held, or has been
+  reported over exactly once. One that has been canceled is never reported finished.
+- **A run takes no action while it's held or after it's canceled.** Any action that's sent for it
+  then is part of a scope's routine.
 - **Shared scopes are left alone.** A switch only exits scopes that the most urgent mission doesn't
-  share, and only enters those on the way down to that mission's. That goes by the requests made
-  before each entry or exit began. It's only tested that a mission begins in its first scopes and
-  finishes in its last, which is what leaves them for a switch to share.
+  share, and only enters those on the way down to that mission's. That goes by the requests and
+  controls made before each entry or exit began, and leaves out held and canceled runs. It's only
+  tested that a mission begins in its first scopes and finishes in its last, which is what leaves
+  them for a switch to share.
 - **A resumed mission has the settings and the scopes that it was suspended with.**
 - **It also has flight and the camera as they were.** So long as the drone has obeyed every command,
   it's in the air or on the ground, with its camera on or off, just as when the mission was
@@ -144,16 +164,19 @@ observer.stet and proved.stet state them.
 - **The settings are the script's.** At every action and piece of news, the commands so far add up
   to the defaults, overridden by each open scope from the outside in. A scope counts as open during
   its own routines. `machine.settings()` always returns what the commands add up to.
-- **Only the most urgent mission starts or resumes,** or the earliest of those that tie. One is only
-  suspended for a mission that goes before it.
+- **Only the most urgent mission that isn't held starts or resumes.** Of those that tie, it's the
+  one that has gone longest since it was requested, released or given a different urgency. One is
+  only suspended if it's held, or for a mission that goes before it.
 
 These are proved of single calls:
-- While an entry or exit is under way, no mission starts, stops or advances. At any other time, a
-  running mission with more to do is suspended as soon as a more urgent one is waiting. Telling
-  whether it has more to do is only tested.
+- While an entry or exit is under way, no mission starts, stops or advances. At any other time,
+  cancellations are reported first, in order. After those, a running mission with more to do is
+  suspended if it's held or outranked. Telling whether it has more to do is only tested.
+- A control is accepted exactly when the machine returned the run, and it hasn't been canceled or
+  reported finished. One that's refused changes nothing.
 - `next_command` returns the first command that `next` gives, and only returns none if `next` does.
 - `Machine.new` and `next` never panic, so an accepted mission can't fail in flight on an offset or
-  an id. That leaves out running out of memory, or having 2^32 nestings of scopes or saved calls.
+  an id. That leaves out running out of memory, or having 2^32 nestings of scopes.
 - A routine, mission or request is accepted exactly when its ids and offsets are in range, and no
   step takes off, lands, or starts or stops the camera. Whatever is refused changes nothing, and
   that includes a scope. The id that's returned is that of the scope, routine or mission just added.
@@ -168,16 +191,20 @@ These are proved of single calls:
   moves the drone or drains it.
 
 These are only tested:
-- That a mission takes the actions and opens the scopes that its steps name, with none lost, repeated
-  or moved, and that it ends. Also that an entry or exit sends just the settings that it changes,
-  with no other values on the way. On random scripts and interruptions, every event is compared with
-  a slow, plain machine's.
+- That a mission takes the actions and opens the scopes that its steps name, with none lost,
+  repeated or moved, and that it ends. Also that an entry or exit sends just the settings that it
+  changes, with no other values on the way. On random scripts, interruptions and controls, every
+  event is compared with a slow, plain machine's.
+- The list of runs, which is compared with the plain machine's too.
+- That nothing is kept of a run that has been reported over.
 - That if a new drone can fly each mission alone, it only refuses a command for its charge, however
-  they interrupt one another. Random scripts of such missions are flown on a drone.
-- The cost of a whole switch. test/switch_cost.sh fails if the time for each scope that differs grows
-  tenfold with many shared scopes, saved calls, scopes that differ, or queued or suspended missions.
+  they interrupt one another. Random scripts of such missions are flown on a drone, with and without
+  controls.
+- The cost of a whole switch. test/switch_cost.sh fails if the time for each scope that differs
+  grows tenfold with many shared scopes, saved calls, scopes that differ, or queued or suspended
+  missions. It times interruptions, and switches by the controls.
 - The words for events and failures, which reason a refusal gives, and which fault the drone gives
   when it refuses an action.
 
-These are checked at run time, and panic: a script that outgrows its 32-bit ids, 2^63 requests, and
-an event given to `describe` with an id that isn't in the script.
+These are checked at run time, and panic: a script that outgrows its 32-bit ids, 2^63 requests and
+controls, and an event given to `describe` with an id that isn't in the script.
