@@ -1,7 +1,11 @@
 # Notes
 
 ## Open questions
-None.
+- Is it right to refuse a shift just when a request at the shifted origin would be refused? The
+  ticket gives no limit, but a point past 2,147,483,647 m can't be sent, so rule 7 needs one. Like a
+  request's, this one counts the whole mission without signs, even the points already sent. So near
+  that distance it can refuse a shift although the points that are left, if any, would fit. Counting
+  only those would take a walk of the run's saved calls, against rule 11, or more work at each call.
 
 ## Rules that must always hold
 1. A scope is never entered twice without an exit between, nor exited without an entry. Whenever the
@@ -11,8 +15,8 @@ None.
 3. An entry or exit routine is never cut short. Requests and controls take effect when it ends.
 4. A resumed mission has exactly the settings that it had before.
 5. However runs are interrupted, canceled, held or reordered, each takes its own actions in order,
-   with none lost, repeated or moved, until it finishes or is canceled. It takes none while it's
-   held, or after it's canceled.
+   with none lost or repeated, and none moved except by rule 13, until it finishes or is canceled.
+   It takes none while it's held, or after it's canceled.
 6. A switch costs only the scopes that differ, however deep the shared scopes or the saved stack,
    and in whatever order runs resume. Choosing the next mission may also cost the logarithm of the
    number waiting, and a switch that's interrupted may have paid for its whole plan.
@@ -26,6 +30,9 @@ None.
 11. A control may cost the logarithm of the number of runs, on average, and canceling may also pay
     to free the run's saved calls.
 12. Memory doesn't grow with the number of runs reported over, even while others stay held.
+13. Each point of a run's own steps is sent moved by the sum of the shifts accepted for that run so
+    far. No other point moves, so entry and exit routines keep theirs.
+14. Apart from those points, the events are exactly those that there would be without the shifts.
 
 ## Other rules
 - Missions of equal urgency fly in the order of their requests, and a suspended one keeps its place.
@@ -40,6 +47,7 @@ None.
   run.
 - Holding a held run, releasing one that isn't held, or giving a run its present urgency changes
   nothing. A held run stays held when its urgency changes.
+- A shift changes nothing in the list of runs. A run that has no points left can still be shifted.
 - The controls refuse a run that has been canceled or reported finished, or that the machine never
   returned. The list has all the others: first those not held, in the order that they'd be chosen,
   and then the held ones by number.
@@ -56,3 +64,6 @@ None.
 - A routine can only call earlier ones, so there's no recursion. A machine's script is fixed.
 - A routine or request is refused if its offsets could pass 2,147,483,647 m. They're added up
   without their signs, each along its longer axis.
+- A shift is refused as too far if a request for the run's mission would be, at the run's origin plus
+  all its shifts. That sum keeps its signs, so shifts can cancel out. A run that's over is refused
+  as over, however far the shift.
