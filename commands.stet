@@ -48,6 +48,10 @@ internal fn Point.plus(self, other: Point) -> Point {
   Point { east: @east + other.east, north: @north + other.north }
 }
 
+internal fn Point.checked_plus(self, other: Point) -> Point? {
+  Point { east: try @east.checked_add(other.east), north: try @north.checked_add(other.north) }
+}
+
 internal fn Point.times(self, count: u32) -> Point {
   Point { east: i32(Int(@east) * count), north: i32(Int(@north) * count) }
 }

@@ -8,12 +8,13 @@ import ./events { Event, Progress, Run, RunStatus }
 import ./observer { Control, Observer, Plan, is_choice, is_first }
 import ./run_queue { RunQueue, Standing }
 import ./scope_tree { NodeId, ScopeTree, next_id, one_deeper_is_child, parent_is_inside, root }
-import ./script { MissionId, Refusal, ScopeId, Script, extended_reach, max_reach }
+import ./script { MissionId, Reach, Refusal, ScopeId, Script, extended_reach, max_reach }
 import ./winder { Winder }
 
 // A run that hasn't been reported over.
 type Job {
   run: Run,
+  // That of the request, plus every shift since.
   origin: Point,
   stack: CallStack,
   // It's deeper than `stack.top.node` if the mission was partway through closing several scopes.
@@ -23,6 +24,13 @@ type Job {
 // That of a job that isn't running.
 fn Job.progress(self) -> Progress {
   if @suspended_in is none { :unstarted } else { :suspended }
+}
+
+// `reach` is that of the job's mission.
+fn Job.shift(edit self, offset: Point, reach: Reach) fails Refusal {
+  origin = @origin.checked_plus(offset) else fail :too_far
+  _ = extended_reach(reach, origin, 1)
+  @origin = origin
 }
 
 pub type Machine {
@@ -134,6 +142,18 @@ pub fn Machine.set_urgency(edit self, run: Run, urgency: Int) fails Refusal {
 
   standing = @standing_of(run)
   if standing.urgency != urgency { @queue.put(run, urgency, standing.is_held) }
+}
+
+// Adds `offset` to every point that the run's own steps send from now on. It's too far if a request
+// at the shifted origin would be.
+pub fn Machine.shift(edit self, run: Run, offset: Point) fails Refusal {
+  _ = @standing_of(run)
+  reach = @script.missions[run.mission].routine.reach
+  if edit @current is some(job) and job.run == run {
+    job.shift(offset, reach)
+  } else {
+    @waiting[run].shift(offset, reach)
+  }
 }
 
 // Lists the runs that the controls would accept. Those that aren't held come first, in the order

@@ -1,6 +1,6 @@
 // A pilot's controls over runs, each tried on a survey that has just taken its first photo.
 import missions {
-  Drone, Machine, MissionId, Point, Progress, Run, RunStatus, Scope, Script, Settings,
+  Drone, Machine, MissionId, Point, Progress, Refusal, Run, RunStatus, Scope, Script, Settings,
 }
 import ./worlds { Control }
 
@@ -16,6 +16,7 @@ type Field {
   survey: Run,
   look: MissionId,
   plot: MissionId,
+  fence: MissionId,
   battery: MissionId,
 }
 
@@ -31,14 +32,19 @@ fn Field.new() -> Field {
   line = script.add_routine([:repeat(3, Point { east: 50 }, photo)])
   row = script.add_routine([:repeat(2, Point { east: 5 }, photo)])
   rows = script.add_routine([:repeat(2, Point { north: 5 }, row)])
+  posts = script.add_routine([
+    :act(:fly_to(Point { east: 10 })),
+    :act(:fly_to(Point { east: 10, north: 20 })),
+  ])
   survey = script.add_mission("survey", [:inside([flight, camera, high], line)])
   look = script.add_mission("look", [:inside([flight, camera, zoomed], photo)])
   plot = script.add_mission("plot", [:inside([flight, camera, zoomed], rows)])
+  fence = script.add_mission("fence", [:inside([flight], posts)])
   battery = script.add_mission("battery", [:act(:swap_battery)])
 
   var machine = Machine.new(script)
   run = machine.request(survey)
-  var field = Field { machine, survey: run, look, plot, battery }
+  var field = Field { machine, survey: run, look, plot, fence, battery }
   _ = field.fly_until("photograph (0, 0)")
   field
 }
@@ -248,16 +254,116 @@ test "after the last photo, a canceled run doesn't finish" {
   expect field.machine.runs().is_empty()
 }
 
+fn Field.shift(edit self, run: Run, east: i32, north: i32) {
+  @machine.shift(run, Point { east, north })
+}
+
+fn photos_in(log: [Text]) -> Text {
+  log.filter_map(line => line.strip_prefix("photograph ")).join(" ")
+}
+
+const shifted_survey: List<Text> = [
+  "photograph (52, -1)",
+  "photograph (102, -1)",
+  "finished survey",
+  "height 30 m",
+  "exited high",
+]
+
+test "off the rows: a shift moves the rest of the photos, and not the flight home" {
+  var field = Field.new()
+  field.shift(field.survey, 2, -1)
+  expect field.fly_until("none") == shifted_survey + coming_down
+}
+
+test "a shift during a battery change leaves the routines alone" {
+  var field = Field.new()
+  battery = field.machine.request(field.battery, urgency: 1)
+  expect field.fly_until("fly to (0, 0)") == [
+    "suspended survey", "height 30 m", "exited high", "stop camera", "exited camera",
+    "fly to (0, 0)",
+  ]
+
+  field.shift(field.survey, 2, -1)
+  field.shift(battery, 7, 7)
+  expect field.fly_until("finished battery")
+    == ["land", "exited flight", "started battery", "swap battery", "finished battery"]
+  expect field.fly_until("resumed survey")
+    == going_up + ["height 60 m", "entered high", "resumed survey"]
+  expect field.fly_until("none") == shifted_survey + coming_down
+}
+
+test "shifts add up, and a run needn't have any points left" {
+  var field = Field.new()
+  field.shift(field.survey, 2, -1)
+  field.shift(field.survey, 3, 4)
+  field.shift(field.survey, 0, 0)
+  expect field.fly_until("photograph (55, 3)") == ["photograph (55, 3)"]
+  field.shift(field.survey, -5, -3)
+  expect field.fly_until("photograph (100, 0)") == ["photograph (100, 0)"]
+  field.shift(field.survey, 9, 9)
+  expect field.fly_until("none") == ["finished survey", "height 30 m", "exited high"] + coming_down
+}
+
+test "a shift moves one run of several, which keeps its place" {
+  var field = Field.new()
+  first = field.request_look(0)
+  second = field.request_look(0)
+  field.shift(first, 10, 10)
+  field.shift(field.survey, 0, 1)
+  expect field.machine.runs()
+    == [status(field.survey, :running), status(first, :unstarted), status(second, :unstarted)]
+
+  field.request_look(0)
+  log = field.fly_until("none")
+  expect photos_in(log) == "(50, 1) (100, 1) (13, 14) (3, 4) (3, 4)"
+  expect not log.any(line => line.starts_with("suspended"))
+}
+
+test "a run that's held partway along a row stays held when it's shifted" {
+  var field = Field.new()
+  plot = field.request_plot(1)
+  _ = field.fly_until("photograph (200, 200)")
+  field.machine.hold(plot)
+  _ = field.fly_until("none")
+  field.shift(plot, -300, 1)
+  expect field.machine.runs() == [status(plot, :suspended, urgency: 1, is_held: true)]
+  expect field.machine.next() is none
+
+  field.machine.release(plot)
+  expect photos_in(field.fly_until("none")) == "(-95, 201) (-100, 206) (-95, 206)"
+}
+
+test "a flight is shifted too" {
+  var field = Field.new()
+  fence = field.machine.request(field.fence, 1, Point { east: 100, north: 100 })
+  _ = field.fly_until("fly to (110, 100)")
+  field.shift(fence, -4, 6)
+  expect field.fly_until("photograph (50, 0)") == [
+    "fly to (106, 126)", "finished fence", "start camera", "entered camera", "height 60 m",
+    "entered high", "resumed survey", "photograph (50, 0)",
+  ]
+}
+
 // Tries the control on a copy of the field, which then has to go on just as the field does.
-fn Field.expect_refusal(self, control: Control, run: Run) {
+fn Field.expect_refusal(self, control: Control, run: Run, refusal: Refusal = :unknown_run) {
   var tried = copy self, untried = copy self
-  expect control.apply(edit tried.machine, run) fails :unknown_run
+  expect control.apply(edit tried.machine, run) fails refusal
   expect tried.machine.runs() == untried.machine.runs()
   expect tried.fly_until("none") == untried.fly_until("none")
 }
 
 test "a run that's over, or isn't from this machine, is refused" {
-  control = each(Control.cancel, :hold, :release, :set_urgency(0), :set_urgency(5))
+  control = each(
+    Control.cancel,
+    :hold,
+    :release,
+    :set_urgency(0),
+    :set_urgency(5),
+    :shift(Point { east: 1, north: 1 }),
+    :shift(Point {}),
+    :shift(Point { east: i32.max_value() }),
+  )
   var field = Field.new()
   finished = field.request_look(1)
   _ = field.fly_until("finished look")
@@ -271,4 +377,14 @@ test "a run that's over, or isn't from this machine, is refused" {
 
   field.expect_refusal(control, Run { ..field.survey, number: each(99, -1) })
   field.expect_refusal(control, Run { ..field.survey, mission: field.look })
+}
+
+test "a shift that's too far is refused, whether the run is running or waiting" {
+  var field = Field.new()
+  look = field.request_look(0)
+  field.expect_refusal(
+    :shift(Point { east: i32.max_value(), north: 1 }),
+    each(field.survey, look),
+    :too_far,
+  )
 }

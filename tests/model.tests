@@ -49,6 +49,14 @@ fn tokens_of(world: World, steps: [Step], origin: Point) -> List<Token> {
 
 fn sum_of(a: Point, b: Point) -> Point { Point { east: a.east + b.east, north: a.north + b.north } }
 
+fn Job.shift(edit self, offset: Point) {
+  @tokens = @tokens.map(token => match token {
+    :act(:fly_to(point)) => Token.act(:fly_to(sum_of(point, offset)))
+    :act(:photograph(point)) => Token.act(:photograph(sum_of(point, offset)))
+    else => token
+  })
+}
+
 // The scopes that a mission begins and ends with are left to the switches around it.
 fn Model.request(edit self, request: Request) {
   var tokens = tokens_of(@world, @world.missions[Int(request.mission)], request.origin)
@@ -83,6 +91,12 @@ fn Model.control(edit self, control: Control, run: Run) -> Bool {
     :set_urgency(urgency) => if @line[at].urgency != urgency {
       place = @line.remove(at)
       @line.push(Place { ..place, urgency })
+    }
+    :shift(offset) => {
+      if edit @running is some(job) and job.run == run { job.shift(offset) }
+      for edit job in @jobs {
+        if job.run == run { job.shift(offset) }
+      }
     }
   }
 

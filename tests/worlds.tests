@@ -10,7 +10,7 @@ pub const defaults = Settings { height: 1, speed: 2, zoom: 0, band: :thermal }
 
 pub data Request { mission: MissionId, urgency: Int, origin: Point }
 
-pub type Control = cancel | hold | release | set_urgency(Int)
+pub type Control = cancel | hold | release | set_urgency(Int) | shift(Point)
 
 pub fn Control.apply(self, edit machine: Machine, run: Run) {
   match self {
@@ -18,6 +18,7 @@ pub fn Control.apply(self, edit machine: Machine, run: Run) {
     :hold => machine.hold(run)
     :release => machine.release(run)
     :set_urgency(urgency) => machine.set_urgency(run, urgency)
+    :shift(offset) => machine.shift(run, offset)
   }
 }
 
