@@ -1,5 +1,5 @@
 // The check on offsets, near the largest coordinate, where a slip in it would panic in flight.
-import missions { Machine, Point, Scope, Script, Step }
+import missions { Machine, Point, Run, Scope, Script, Step }
 import ./worlds { World }
 
 const largest = 2_147_483_647
@@ -42,6 +42,40 @@ test "every kind of step counts toward the limit, wherever it is and whichever w
   }
 
   expect places.last() == heading.at(largest)
+}
+
+// A machine that has sent the first of two photos, at 0 and 10 m.
+fn halfway(heading: Heading) -> (Machine, Run) {
+  var script = Script.new()
+  photo = script.add_routine([:act(:photograph(Point {}))])
+  row = script.add_mission("", [:repeat(2, heading.at(10), photo)])
+
+  var machine = Machine.new(script)
+  run = machine.request(row)
+  _ = machine.next_command()
+  (machine, run)
+}
+
+test "shifts may add up to the largest coordinate, and no further" {
+  heading = each(Heading.all)
+  var (machine, run) = halfway(heading)
+  machine.shift(run, heading.at(largest - 11))
+  machine.shift(run, heading.at(1))
+  machine.shift(run, Point {})
+  expect machine.shift(run, heading.at(each(1, 11, largest))) fails :too_far
+  expect machine.next_command() == :act(:photograph(heading.at(largest)))
+}
+
+test "the longest shifts cancel out, however many there are" {
+  heading = each(Heading.eastward, :northward)
+  var (machine, run) = halfway(heading)
+  machine.shift(run, heading.at(100))
+  for _ in 0..5 {
+    machine.shift(run, heading.at(-largest - 1))
+    machine.shift(run, heading.at(largest))
+  }
+
+  expect machine.next_command() == :act(:photograph(heading.at(105)))
 }
 
 fn longer_axis(point: Point) -> Int { max(Int(point.east).abs(), Int(point.north).abs()) }

@@ -70,6 +70,60 @@ test "whenever there's no next event, each run is held or has been reported over
   }
 }
 
+// The times of the actions that belong to an entry or exit, which are the last before its news.
+fn routine_times(world: World, events: [Event?]) -> Set<Int> {
+  var actions = List<Int>(), times = Set<Int>()
+  for time, event in events {
+    match event {
+      some(:command(:act(_))) => actions.push(time)
+      some(:entered(id)) => times.extend(actions.last_items(world.scopes[Int(id)].entry.size))
+      some(:exited(id)) => times.extend(actions.last_items(world.scopes[Int(id)].exit.size))
+      else => {}
+    }
+  }
+
+  times
+}
+
+fn shifted(event: Event?, shifts: [Point]) -> Event? {
+  match event {
+    some(:command(:act(:fly_to(point)))) => :command(:act(:fly_to(total(shifts + [point]))))
+    some(:command(:act(:photograph(point)))) => :command(:act(:photograph(total(shifts + [point]))))
+    else => event
+  }
+}
+
+fn total(points: [Point]) -> Point {
+  Point { east: i32(points.sum(point => point.east)), north: i32(points.sum(point => point.north)) }
+}
+
+test "shifts move a run's own points by their sum, and change no other event" (seed: u32) {
+  var rng = random.new(u64(seed))
+  for variation in 0..10 {
+    var world = World.new(u64(seed) * 10 + u64(variation))
+    world.add_controls(edit rng)
+    unshifted = world.fly()
+    in_routines = routine_times(world, unshifted)
+    world.add_shifts(edit rng)
+
+    var shifts = Map<Run, List<Point>>(), running: Run? = none, expected = copy unshifted
+    for time, event in unshifted {
+      if world.controls.get(time) is some(controls) {
+        for (control, run) in controls {
+          if control is :shift(offset) { shifts.get_or_insert(run, []).push(offset) }
+        }
+      }
+
+      if event is some(:started(run) | :resumed(run)) { running = run }
+      if not in_routines.has(time) and running is some(run) and shifts.get(run) is some(own) {
+        expected[time] = shifted(event, own)
+      }
+    }
+
+    expect world.fly() == expected
+  }
+}
+
 type Small = Int where 0 <= it <= 15
 data Interruption { delay: Small, urgency: Small, is_recharge: Bool }
 

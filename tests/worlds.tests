@@ -91,13 +91,32 @@ pub fn World.add_controls(edit self, edit rng: Rng) {
   @controls = controls
 }
 
-// Ten worlds, each without controls and then with them.
+// Puts shifts among the controls, which have to be added first.
+pub fn World.add_shifts(edit self, edit rng: Rng) {
+  var runs = List<Run>()
+  for time, requests in @schedule {
+    for request in requests {
+      runs.push(Run { mission: request.mission, number: runs.size })
+    }
+
+    edit controls = @controls[time]
+    for run in runs {
+      while rng.below(8) == 0 {
+        controls.insert(rng.below(controls.size + 1), (:shift(random_point(edit rng)), run))
+      }
+    }
+  }
+}
+
+// Ten worlds, each without controls, then with all but shifts, and then with those too.
 pub fn variations(seed: u32) -> List<World> {
   var rng = random.new(u64(seed)), worlds = List<World>()
   for variation in 0..10 {
     var world = World.new(u64(seed) * 10 + u64(variation))
     worlds.push(world)
     world.add_controls(edit rng)
+    worlds.push(world)
+    world.add_shifts(edit rng)
     worlds.push(world)
   }
 
