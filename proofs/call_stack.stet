@@ -66,3 +66,24 @@ proof fn stays_runnable(
     stays_runnable(callers[..callers.size - 1], caller, reach, script, tree, grown)
   }
 }
+
+proof fn runs_in_more_room(
+  callers: [Frame],
+  top: Frame,
+  reach: Int,
+  room: Int,
+  script: Script,
+  tree: ScopeTree,
+) {
+  require is_runnable(callers, top, reach, script, tree), reach <= room
+
+  about is_runnable(callers, top, reach, script, tree),
+    is_runnable(callers, top, room, script, tree)
+  claim is_runnable(callers, top, room, script, tree)
+
+  decreases callers.size
+
+  if callers.last() is some(caller) {
+    runs_in_more_room(callers[..callers.size - 1], caller, reach, room, script, tree)
+  }
+}

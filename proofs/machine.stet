@@ -5,7 +5,9 @@ part of machine
 spec fn Machine.can_run(self, job: Job) -> Bool {
   job.run.number < @requests
     and @starts.get(job.run.mission) is some(start)
-    and job.stack.can_run(start, max_reach - job.origin.extent(), @script, @tree)
+    and @script.missions.get(Int(job.run.mission)) is some(mission)
+    and mission.routine.reach + job.origin.extent() <= max_reach
+    and job.stack.can_run(start, mission.routine.reach, @script, @tree)
 }
 
 // Where a job that isn't running will start or resume.
