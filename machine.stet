@@ -147,6 +147,21 @@ pub fn Machine.set_urgency(edit self, run: Run, urgency: Int) fails Refusal {
 // Adds `offset` to every point that the run's own steps send from now on. It's too far if a request
 // at the shifted origin would be.
 pub fn Machine.shift(edit self, run: Run, offset: Point) fails Refusal {
+  claim never panics
+  claim if succeeds { @is_shift_of(old self, run, offset) } else { identical(self, old self) }
+  claim every observer: Observer {
+    if (old self).agrees_with(observer) {
+      @agrees_with(observer)
+        and if not observer.places.has(run) {
+          fails :unknown_run
+        } else if (old self).has_room_to_shift(run, offset) {
+          succeeds
+        } else {
+          fails :too_far
+        }
+    }
+  }
+
   _ = @standing_of(run)
   reach = @script.missions[run.mission].routine.reach
   if edit @current is some(job) and job.run == run {

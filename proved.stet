@@ -10,7 +10,7 @@ import ./observer { Control, Observer }
 import ./scope_tree { next_id }
 import ./script { MissionId, Refusal, ScopeId, Script }
 
-pub type Call = request(MissionId, Int, Point) | control(Control, Run) | next
+pub type Call = request(MissionId, Int, Point) | control(Control, Run) | shift(Run, Point) | next
 
 fn use_control(edit machine: Machine, control: Control, run: Run) fails Refusal {
   claim machine.obeys(old machine, control, run, succeeds)
@@ -49,6 +49,7 @@ pub fn every_flight_keeps_the_rules(script: Script, calls: [Call]) -> ProofOnly<
         spec is_allowed = is_allowed and observer.places.has(run)
         spec observer = observer.after_control(control, run)
       }
+      :shift(run, offset) => machine.shift(run, offset) catch _ { continue }
       :next => {
         _event = machine.next()
         spec is_allowed = is_allowed and observer.allows(_event, script)
@@ -88,6 +89,7 @@ pub fn every_mission_resumes_as_it_was(
         use_control(edit machine, control, run) catch _ { continue }
         spec observer = observer.after_control(control, run)
       }
+      :shift(run, offset) => machine.shift(run, offset) catch _ { continue }
       :next => {
         event = machine.next()
         if event is some(:command(command)) {
@@ -144,6 +146,7 @@ pub fn every_run_ends_once(script: Script, calls: [Call]) -> ProofOnly<Bool> {
         spec log = log.after_control(control, run)
         spec observer = observer.after_control(control, run)
       }
+      :shift(run, offset) => machine.shift(run, offset) catch _ { continue }
       :next => {
         _event = machine.next()
         spec is_settled = is_settled and (_event is not none or log.is_settled())

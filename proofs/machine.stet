@@ -108,6 +108,30 @@ internal spec fn Machine.obeys(
     }
 }
 
+spec fn Machine.job_of(self, run: Run) -> Job? {
+  if @current?.run == run { @current } else { @waiting.get(run) }
+}
+
+spec fn Machine.has_room_to_shift(self, run: Run, offset: Point) -> Bool {
+  job = @job_of(run) else return false
+  mission = @script.missions.get(Int(run.mission)) else return false
+  room = max_reach - mission.routine.reach
+  -room <= Int(job.origin.east) + offset.east <= room
+    and -room <= Int(job.origin.north) + offset.north <= room
+}
+
+// Whether the run's origin has moved by `offset`, and nothing else has changed.
+spec fn Machine.is_shift_of(self, earlier: Machine, run: Run, offset: Point) -> Bool {
+  identical(self, Machine { ..earlier, current: @current, waiting: @waiting })
+    and @current?.run == earlier.current?.run
+    and every other: Run { other == run or @job_of(other) == earlier.job_of(other) }
+    and earlier.job_of(run) is some(was)
+    and @job_of(run) is some(job)
+    and job == Job { ..was, origin: job.origin }
+    and job.origin.east == Int(was.origin.east) + offset.east
+    and job.origin.north == Int(was.origin.north) + offset.north
+}
+
 proof fn own_action_keeps_the_rules(earlier: Machine, now: Machine, action: Action) {
   require now.is_running, now.is_free_to_choose(), now.flies(earlier.script)
   require action.is_neutral()
