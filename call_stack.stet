@@ -83,6 +83,7 @@ internal fn CallStack.step(
   // The mission opens one scope, or stays where it is, or returns out of some.
   claim tree.is_child(@top.node, old @top.node) or tree.is_inside(old @top.node, @top.node)
   claim if result is some(action) { @top.node == old @top.node and action.is_neutral() }
+  claim if result is some(action) { @has_just_sent(action, origin.east, origin.north, script) }
 
   prove @top.fits(max_reach - origin.extent(), script)
   prove script.is_safe(script.code[@top.address], script.reaches[@top.address])

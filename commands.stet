@@ -44,6 +44,15 @@ internal spec fn Action.is_neutral(self) -> Bool {
   self is :fly_to(_) | :photograph(_) | :swap_battery
 }
 
+// Whether this is `planned`, with its point so many meters further east and north.
+internal spec fn Action.is_moved_from(self, planned: Action, east: Int, north: Int) -> Bool {
+  match (planned, self) {
+    (:fly_to(from), :fly_to(to)) | (:photograph(from), :photograph(to)) =>
+      to.east == from.east + east and to.north == from.north + north
+    else => self == planned
+  }
+}
+
 internal fn Point.plus(self, other: Point) -> Point {
   Point { east: @east + other.east, north: @north + other.north }
 }

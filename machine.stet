@@ -67,6 +67,7 @@ pub type Machine {
 pub fn Machine.new(take script: Script) -> Machine {
   claim never panics except [next_id]
   claim result.flies(script) and result.agrees_with(Observer { settings: script.defaults })
+  claim every run: Run { result.origin_of(run) is none }
 
   var tree = ScopeTree.new(script.defaults)
   starts = starts_of(script, edit tree)
@@ -94,6 +95,12 @@ pub fn Machine.request(
       and known.routine.reach + origin.extent() <= max_reach)
 
   claim if succeeds { result.mission == mission }
+  claim if succeeds {
+    @origin_of(result) == origin and every other: Run {
+      other == result or @origin_of(other) == (old self).origin_of(other)
+    }
+  }
+
   claim every observer: Observer {
     if succeeds and (old self).agrees_with(observer) {
       @agrees_with(observer.after_request(result, urgency, @first_scopes(mission)))
@@ -196,6 +203,7 @@ fn Machine.standing_of(self, run: Run) -> Standing fails Refusal {
 pub fn Machine.next(edit self) -> Event? {
   claim never panics except [next_id]
   claim @keeps_the_rules(old self, result)
+  claim @keeps_origins(old self) and @acts_from_origin(result)
 
   // However urgent a waiting job is, no mission moves while an entry or exit is under way.
   claim if (old @winder).is_crossing() {
@@ -352,6 +360,7 @@ fn Machine.continue_mission(edit self) -> Event? {
 
   claim never panics except [next_id]
   claim @keeps_the_rules(old self, result)
+  claim @keeps_origins(old self) and @acts_from_origin(result)
 
   edit job = @current else panic("a running machine has a job")
   while job.stack.top.node == @winder.node {

@@ -188,6 +188,56 @@ spec fn RunLog.is_settled(self) -> Bool {
   }
 }
 
+// Each action of a run's own steps is measured from the origin of its request, plus the sum of the
+// shifts accepted for it so far.
+pub fn every_point_moves_by_its_shifts(script: Script, calls: [Call]) -> ProofOnly<Bool> {
+  claim result
+
+  var machine = Machine.new(script)
+  spec var totals = SpecMap<Run, Total>()
+  spec var is_in_place = true
+  spec var observer = Observer { settings: script.defaults }
+  for call in calls {
+    invariant is_in_place and machine.agrees_with(observer) and has_origins(machine, totals)
+
+    match call {
+      :request(mission, urgency, origin) => {
+        _run = machine.request(mission, urgency, origin) catch _ { continue }
+        spec totals = totals.with_entry(_run, Total {}.plus(origin))
+        spec observer = observer.after_request(_run, urgency, machine.first_scopes(mission))
+      }
+      :control(control, run) => {
+        use_control(edit machine, control, run) catch _ { continue }
+        spec observer = observer.after_control(control, run)
+      }
+      :shift(run, offset) => {
+        machine.shift(run, offset) catch _ { continue }
+        spec totals = totals.with_entry(run, (totals.get(run) else Total {}).plus(offset))
+      }
+      :next => {
+        _event = machine.next()
+        spec is_in_place = is_in_place
+          and if _event is some(:command(:act(action))) and not machine.is_in_routine() {
+            observer.running is some(run)
+              and totals.get(run) is some(total)
+              and machine.has_just_sent(run, action, total.east, total.north)
+          }
+
+        spec observer = observer.after(_event)
+      }
+    }
+  }
+
+  proof_only(is_in_place)
+}
+
+// A sum of points, which has no limit.
+spec data Total { east: Int = 0, north: Int = 0 }
+
+spec fn Total.plus(self, point: Point) -> Total {
+  Total { east: @east + point.east, north: @north + point.north }
+}
+
 // A machine may only panic in `next_id`, and that doesn't while there's a 32-bit id left.
 pub fn every_id_can_be_used(count: u32) -> u32 {
   claim never panics

@@ -24,6 +24,19 @@ internal spec fn can_start_all(starts: [CallStack], script: Script, tree: ScopeT
   }
 }
 
+// Whether `action` is that of the instruction just run, moved by the repeats that it's in and then
+// by so many meters east and north.
+internal spec fn CallStack.has_just_sent(
+  self,
+  action: Action,
+  east: Int,
+  north: Int,
+  script: Script,
+) -> Bool {
+  script.code.get(Int(@top.address) - 1) is some(:act(planned))
+    and action.is_moved_from(planned, @top.offset.east + east, @top.offset.north + north)
+}
+
 spec fn Frame.fits(self, reach: Int, script: Script) -> Bool {
   @address < script.code.size
     and @offset.extent() + script.reaches[@address] <= reach

@@ -99,6 +99,7 @@ internal spec fn Machine.obeys(
   is_accepted: Bool,
 ) -> Bool {
   @flies(earlier.script)
+    and @keeps_origins(earlier)
     and (is_accepted or identical(self, earlier))
     and every observer: Observer {
       if earlier.agrees_with(observer) {
@@ -110,6 +111,37 @@ internal spec fn Machine.obeys(
 
 spec fn Machine.job_of(self, run: Run) -> Job? {
   if @current?.run == run { @current } else { @waiting.get(run) }
+}
+
+internal spec fn Machine.origin_of(self, run: Run) -> Point? { @job_of(run)?.origin }
+
+// Whether each run that the machine still has is where it was.
+spec fn Machine.keeps_origins(self, earlier: Machine) -> Bool {
+  every run: Run {
+    @origin_of(run) is none or @origin_of(run) == earlier.origin_of(run)
+  }
+}
+
+// An action that has just been sent is the running run's own, unless it's part of an entry or exit.
+internal spec fn Machine.is_in_routine(self) -> Bool { @winder.is_crossing() }
+
+// Whether `action` is the step that `run` has just taken, from an origin at `east` and `north`.
+internal spec fn Machine.has_just_sent(
+  self,
+  run: Run,
+  action: Action,
+  east: Int,
+  north: Int,
+) -> Bool {
+  @job_of(run) is some(job) and job.stack.has_just_sent(action, east, north, @script)
+}
+
+spec fn Machine.acts_from_origin(self, event: Event?) -> Bool {
+  some(:command(:act(action))) = event else return true
+  @is_in_routine()
+    or (@is_running
+      and @current is some(job)
+      and job.stack.has_just_sent(action, job.origin.east, job.origin.north, @script))
 }
 
 spec fn Machine.has_room_to_shift(self, run: Run, offset: Point) -> Bool {

@@ -1,6 +1,6 @@
 // Why a mission resumes as it was: between routines, flight and the camera depend only on which
 // scopes are open, and a mission resumes in the scopes that it was suspended in. And then, why each
-// run ends once.
+// run ends once, and why its points move by its shifts.
 
 part of proved
 
@@ -90,4 +90,10 @@ proof fn log_follows_control(log: RunLog, observer: Observer, control: Control, 
 proof fn log_follows_event(log: RunLog, observer: Observer, event: Event?, script: Script) {
   require log.agrees_with(observer), observer.allows(event, script)
   claim log.after(event).agrees_with(observer.after(event))
+}
+
+spec fn has_origins(machine: Machine, totals: SpecMap<Run, Total>) -> Bool {
+  every run: Run {
+    if machine.origin_of(run) is some(origin) { totals.get(run) == Total {}.plus(origin) }
+  }
 }
