@@ -1,4 +1,5 @@
-// Times the machine, and exits with 1 if a switch pays for more than the scopes that differ.
+// Times the machine, and exits with 1 if a switch pays for more than the scopes that differ, or a
+// shift for the depth or number of runs.
 import missions { Machine, MissionId, Point, RoutineId, Run, Scope, ScopeId, Script }
 
 // A switch that visited every shared scope or other mission would be hundreds of times slower, so
@@ -40,9 +41,10 @@ fn run_until_mission_has_control(edit machine: Machine) {
   while machine.next() is some(event) and event is not :started(_) | :resumed(_) {}
 }
 
-fn fly_to_first_photo(edit machine: Machine, mission: MissionId, urgency: Int) {
-  machine.request(mission, urgency)
+fn fly_to_first_photo(edit machine: Machine, mission: MissionId, urgency: Int) -> ignorable Run {
+  run = machine.request(mission, urgency)
   while machine.next_command() is some(command) and command is not :act(:photograph(_)) {}
+  run
 }
 
 fn interrupt_and_resume(edit machine: Machine, interruption: MissionId) {
@@ -66,8 +68,8 @@ fn take_turns(edit machine: Machine, other: Run) {
 }
 
 // Prints and returns the best times for a switch and the one back, in nanoseconds: for an
-// interruption, and then by the controls.
-fn time_switches(load: Load) -> (F64, F64) {
+// interruption, and then by the controls. The third is for shifting a running and a waiting run.
+fn time_switches(load: Load) -> (F64, F64, F64) {
   var script = Script.new()
   shared = add_scopes(edit script, load.shared, 20)
   high = add_scopes(edit script, load.own, 40)
@@ -82,17 +84,21 @@ fn time_switches(load: Load) -> (F64, F64) {
   var machine = Machine.new(script)
   for urgency in -load.suspended..0 { fly_to_first_photo(edit machine, survey, urgency) }
   for _ in 0..load.queued { machine.request(look, urgency: -1) }
-  fly_to_first_photo(edit machine, survey, 0)
+  running = fly_to_first_photo(edit machine, survey, 0)
 
   interrupted = best_time(() => interrupt_and_resume(edit machine, look))
   other = machine.request(look, urgency: -1)
   controlled = best_time(() => take_turns(edit machine, other))
+  shifted = best_time(() => {
+    for run in [running, other] { machine.shift(run, Point { east: 1 }) }
+  })
 
   while machine.next() is not none {}
   Console.print(
     "{load}: {interrupted.to_fixed(0)} ns there and back, {controlled.to_fixed(0)} ns by the controls"
   )
-  (interrupted, controlled)
+  Console.print("  {shifted.to_fixed(0)} ns for two shifts")
+  (interrupted, controlled, shifted)
 }
 
 fn best_time<E>(work: fn() fails E) -> F64 fails E {
@@ -154,6 +160,11 @@ fn main() -> u8 {
     allowed = F64(load.own) * allowed_slowdown
     if times.0 > smallest.0 * allowed or times.1 > smallest.1 * allowed {
       Log.line("a switch is paying for more than the scopes that differ, with {load}")
+      return 1
+    }
+
+    if times.2 > smallest.2 * allowed_slowdown {
+      Log.line("a shift is paying for saved calls or other runs, with {load}")
       return 1
     }
   }
