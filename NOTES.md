@@ -47,7 +47,8 @@
   run.
 - Holding a held run, releasing one that isn't held, or giving a run its present urgency changes
   nothing. A held run stays held when its urgency changes.
-- A shift changes nothing in the list of runs. A run that has no points left can still be shifted.
+- A shift has no news, sends no command and leaves the list of runs as it was. A run that has no
+  points left can still be shifted.
 - The controls refuse a run that has been canceled or reported finished, or that the machine never
   returned. The list has all the others: first those not held, in the order that they'd be chosen,
   and then the held ones by number.
@@ -64,6 +65,6 @@
 - A routine can only call earlier ones, so there's no recursion. A machine's script is fixed.
 - A routine or request is refused if its offsets could pass 2,147,483,647 m. They're added up
   without their signs, each along its longer axis.
-- A shift is refused as too far if a request for the run's mission would be, at the run's origin plus
-  all its shifts. That sum keeps its signs, so shifts can cancel out. A run that's over is refused
-  as over, however far the shift.
+- A shift is refused as too far if a request for the run's mission would be, at the run's origin
+  plus all its shifts. That sum keeps its signs, so shifts can cancel out. A run that's over is
+  refused as over, however far the shift.

@@ -72,7 +72,8 @@ demo/main.stet adds a battery change. Try it with `stet build demo/main.stet -o 
 | `machine.hold(run)` | Keeps a run from starting or resuming, and suspends it if it's running and has more to do. |
 | `machine.release(run)` | Lets a held run go on where it stopped. |
 | `machine.set_urgency(run, urgency)` | Has a run interrupt, or give way, by a new urgency. |
-| `machine.runs()` | Lists the runs that those four controls accept. Each has its urgency, whether it's held, and whether it's unstarted, running or suspended. |
+| `machine.shift(run, offset)` | Adds a `Point` to every point that the run's own steps send from now on. Shifts add up. |
+| `machine.runs()` | Lists the runs that those five controls can be used on. Each has its urgency, whether it's held, and whether it's unstarted, running or suspended. |
 | `machine.next()` | Returns the next command, or news of a scope or a mission. It's none when every run is over or held, and every scope has been exited. |
 | `machine.next_command()` | Does the same, and skips the news. |
 | `machine.describe(event)` | Words an event for a log. |
@@ -86,6 +87,10 @@ NOTES.md has the finer rules.
 Requests, controls and the list can be used between any two events. To stay down for rain, hold
 every run: the drone exits all its scopes, and waits for a release or a request. A run that's
 released or given a different urgency goes behind the others of its urgency, even if it's running.
+
+If a survey is off the crop rows, `machine.shift(run, Point { east: 2, north: -1 })` moves the rest
+of it. The run keeps its place, and stays held if it was. Entry and exit routines keep their points,
+so the drone flies to the same home.
 
 Only a scope may take off, land, or start or stop the camera, because a switch undoes and redoes
 nothing but scopes. Steps may fly, photograph and swap the battery. Taken together, a scope's two
@@ -103,7 +108,7 @@ uses up no id.
 |-|-|
 | `:needs_scope` | A step takes off, lands, or starts or stops the camera. |
 | `:unbalanced_scope` | The scope doesn't leave flight and the camera as it found them. |
-| `:too_far` | The offsets could pass 2,147,483,647 m. |
+| `:too_far` | The offsets could pass 2,147,483,647 m. A shift is judged as a request for the whole mission at the shifted origin. |
 | `:unknown_id` | An id is out of range for the script. |
 | `:unknown_run` | The run has been canceled or reported finished, or this machine never returned it. |
 
@@ -129,6 +134,9 @@ map. A control on one picked at random takes 0.1 to 0.2 µs among 1,000 runs, 1 
 million, and 2 to 5 µs among ten million. A waiting run takes about 200 bytes and its saved calls.
 Once it's reported over, the calls are freed and the rest is reused.
 
+A shift only changes the run's origin, however deep its stack. On a run picked at random, it takes
+about 30 ns among 1,000 runs, and 0.3 µs among five million.
+
 A switch is planned in full when it begins, at about 3 ns for each scope that differs. One that's
 interrupted has paid that for scopes that it never reached.
 
@@ -150,7 +158,10 @@ times. observer.stet and proved.stet state them.
   reported over exactly once. One that has been canceled is never reported finished.
 - **A run takes no action while it's held or after it's canceled.** Any action that's sent for it
   then is part of a scope's routine.
-- **Shared scopes are left alone.** A switch only exits scopes that the most urgent mission doesn't
+- **A run's own points move by the sum of its shifts.** Each is measured from the origin of the
+  request, plus the shifts accepted for that run so far. Which step comes next, and how far its
+  repeats have moved it, is only tested.
+ A switch only exits scopes that the most urgent mission doesn't
   share, and only enters those on the way down to that mission's. That goes by the requests and
   controls made before each entry or exit began, and leaves out held and canceled runs. It's only
   tested that a mission begins in its first scopes and finishes in its last, which is what leaves
@@ -160,7 +171,7 @@ times. observer.stet and proved.stet state them.
   it's in the air or on the ground, with its camera on or off, just as when the mission was
   suspended.
 - **Routines are sent whole.** News of an entry or exit follows all of its routine, in order, and a
-  switch sends no other action.
+  switch sends no other action. No shift moves a routine's points.
 - **The settings are the script's.** At every action and piece of news, the commands so far add up
   to the defaults, overridden by each open scope from the outside in. A scope counts as open during
   its own routines. `machine.settings()` always returns what the commands add up to.
@@ -173,7 +184,9 @@ These are proved of single calls:
   cancellations are reported first, in order. After those, a running mission with more to do is
   suspended if it's held or outranked. Telling whether it has more to do is only tested.
 - A control is accepted exactly when the machine returned the run, and it hasn't been canceled or
-  reported finished. One that's refused changes nothing.
+  reported finished. A shift also has to leave the mission's offsets in range from the new origin.
+  A control that's refused changes nothing.
+- A shift changes nothing in the machine but that run's origin, and never panics.
 - `next_command` returns the first command that `next` gives, and only returns none if `next` does.
 - `Machine.new` and `next` never panic, so an accepted mission can't fail in flight on an offset or
   an id. That leaves out running out of memory, or having 2^32 nestings of scopes.
@@ -195,14 +208,17 @@ These are only tested:
   repeated or moved, and that it ends. Also that an entry or exit sends just the settings that it
   changes, with no other values on the way. On random scripts, interruptions and controls, every
   event is compared with a slow, plain machine's.
-- The list of runs, which is compared with the plain machine's too.
+- That apart from the shifted points, the events are exactly those without the shifts. Random
+  flights are flown with and without them.
+ is compared with the plain machine's too.
 - That nothing is kept of a run that has been reported over.
 - That if a new drone can fly each mission alone, it only refuses a command for its charge, however
   they interrupt one another. Random scripts of such missions are flown on a drone, with and without
   controls.
 - The cost of a whole switch. test/switch_cost.sh fails if the time for each scope that differs
   grows tenfold with many shared scopes, saved calls, scopes that differ, or queued or suspended
-  missions. It times interruptions, and switches by the controls.
+  missions. It times interruptions, and switches by the controls. It also fails if the time for a
+  shift grows tenfold.
 - The words for events and failures, which reason a refusal gives, and which fault the drone gives
   when it refuses an action.
 
