@@ -157,21 +157,18 @@ times. observer.stet and proved.stet state them.
 - **Each run ends once.** When `next` returns none, each accepted run is still held, or has been
   reported over exactly once. One that has been canceled is never reported finished.
 - **A run takes no action while it's held or after it's canceled.** Any action that's sent for it
-  then is part of a scope's routine.
+  then is part of an entry or exit routine.
 - **A run's own points move by the sum of its shifts.** Each is measured from the origin of the
-  request, plus the shifts accepted for that run so far. Which step comes next, and how far its
-  repeats have moved it, is only tested.
- A switch only exits scopes that the most urgent mission doesn't
-  share, and only enters those on the way down to that mission's. That goes by the requests and
-  controls made before each entry or exit began, and leaves out held and canceled runs. It's only
-  tested that a mission begins in its first scopes and finishes in its last, which is what leaves
-  them for a switch to share.
+  request, plus the shifts accepted for that run so far.
+- **Shared scopes are left alone.** A switch only exits scopes that the most urgent mission doesn't
+  share, and only enters those on the way down to that mission's. Held and canceled runs don't
+  count, and an entry or exit that has begun isn't affected by a later request or control.
 - **A resumed mission has the settings and the scopes that it was suspended with.**
 - **It also has flight and the camera as they were.** So long as the drone has obeyed every command,
   it's in the air or on the ground, with its camera on or off, just as when the mission was
   suspended.
-- **Routines are sent whole.** News of an entry or exit follows all of its routine, in order, and a
-  switch sends no other action. No shift moves a routine's points.
+- **Entry and exit routines are sent whole, and no shift moves their points.** News of an entry or
+  exit follows all of its routine, in order, and a switch sends no other action.
 - **The settings are the script's.** At every action and piece of news, the commands so far add up
   to the defaults, overridden by each open scope from the outside in. A scope counts as open during
   its own routines. `machine.settings()` always returns what the commands add up to.
@@ -179,22 +176,27 @@ times. observer.stet and proved.stet state them.
   one that has gone longest since it was requested, released or given a different urgency. One is
   only suspended if it's held, or for a mission that goes before it.
 
+No proof says that a mission follows its steps. So it's only tested which step comes next, how far
+its repeats have moved a point, which scopes it begins and ends in, and whether it has more to do.
+
 These are proved of single calls:
 - While an entry or exit is under way, no mission starts, stops or advances. At any other time,
   cancellations are reported first, in order. After those, a running mission with more to do is
-  suspended if it's held or outranked. Telling whether it has more to do is only tested.
-- A control is accepted exactly when the machine returned the run, and it hasn't been canceled or
-  reported finished. A shift also has to leave the mission's offsets in range from the new origin.
-  A control that's refused changes nothing.
+  suspended if it's held or outranked.
+- A scope is accepted exactly when its routines have as many take-offs as landings, and as many
+  camera starts as stops.
+- A routine, mission or request is accepted exactly when its ids and offsets are in range, and no
+  step takes off, lands, or starts or stops the camera. Offsets are added up without their signs,
+  so some that would cancel out are refused.
+- A control is accepted exactly when its run has the number and mission of one that this machine
+  returned, which hasn't been canceled or reported finished. A shift also needs the whole mission's
+  offsets to be in range from the new origin.
+- An `add_` call, request or control that's refused changes nothing. An `add_` call that's accepted
+  returns the id of what it added.
 - A shift changes nothing in the machine but that run's origin, and never panics.
 - `next_command` returns the first command that `next` gives, and only returns none if `next` does.
 - `Machine.new` and `next` never panic, so an accepted mission can't fail in flight on an offset or
   an id. That leaves out running out of memory, or having 2^32 nestings of scopes.
-- A routine, mission or request is accepted exactly when its ids and offsets are in range, and no
-  step takes off, lands, or starts or stops the camera. Whatever is refused changes nothing, and
-  that includes a scope. The id that's returned is that of the scope, routine or mission just added.
-- A scope is accepted exactly when its routines have as many take-offs as landings, and as many
-  camera starts as stops.
 - The search for a shared ancestor finds the deepest, and its loop runs once for each scope that
   differs.
 - The drone starts with the settings that it's given, no action changes one, and a photo records
@@ -210,7 +212,7 @@ These are only tested:
   event is compared with a slow, plain machine's.
 - That apart from the shifted points, the events are exactly those without the shifts. Random
   flights are flown with and without them.
- is compared with the plain machine's too.
+- The list of runs, which is compared with the plain machine's too.
 - That nothing is kept of a run that has been reported over.
 - That if a new drone can fly each mission alone, it only refuses a command for its charge, however
   they interrupt one another. Random scripts of such missions are flown on a drone, with and without
