@@ -39,3 +39,42 @@ You accepted these in earlier tickets, and they're unchanged:
 Its last change had cut the opening words from two items under "What's proved, and what's tested".
 It also called it proved that "No shift moves a routine's points", which is true of entry and exit
 routines, but false of those from `add_routine`. The next commit corrects that section.
+
+## 2027-01-08, at 98c673b: no bug found
+
+### What I tried
+I looked where the review above didn't, from a separate program that adds the package.
+- Odd scopes, flown on the drone: ones that land or stop the camera on entry, or take off and land
+  in one routine. I took all 84 missions of up to three such scopes and three bodies that fly alone,
+  and had each interrupt each at every event. At every later event I tried a cancel, hold, release,
+  new urgency or shift. In 62 million flights the drone refused nothing, each run resumed as it had
+  been, and its photos and their settings were those that it takes alone, up to any cancellation.
+- A million random calls gave the same answers in optimized, development, JavaScript and Wasm
+  builds, with urgencies and points near their limits. `stet release` of the package passes.
+- 200 tasks shared one machine, and requested, held, reordered and released runs as it flew. Each of
+  their 2,000 photos was taken once.
+- Repeats of 4,294,967,295 photos, and of 2,147,483,648 out to the furthest corner, were sent in full.
+- Switches were no slower with four million other missions and scopes, or with names, routines and
+  lists of settings that long. Controls stayed fast at 760 sizes of queue, and with a few runs kept
+  among 16 million. Listing was as fast after a burst of three million runs as before.
+- A million runs finished in the right order, with zigzagging, huge or mostly tied urgencies.
+- An empty script, an empty name, and a name with braces, a line break and emoji all work.
+
+### For the owner to decide
+These follow from what README.md says, and could hurt a user. I saw each one happen.
+1. **A scope that lands on entry lands somewhere else when its mission resumes.** Inside `flight`, a
+   battery change flies to a pad at (10, 10), and swaps inside `pause` (land; take off). Just after
+   "entered pause", I asked for an urgent look at (300, 400). The drone took the photo, then landed at
+   (300, 400) and had its battery swapped there. You accepted that position isn't restored, but
+   README.md's advice only covers the exit routine that lands. Should it also say that the flight to
+   a pad belongs in the entry routine that lands?
+2. **A photo that the drone refuses is dropped, and the survey still finishes.** With a charge of
+   150, a survey photographs (50, 0), (200, 0) and (60, 0). The drone refused the second for its
+   charge, so I asked for an urgent battery change. The survey resumed at (60, 0), and was reported
+   finished with two photos. The machine assumes that each command is done, and a caller has no way
+   to tell it otherwise. Should it have one, or README.md say that the caller must ask for that photo
+   again?
+3. **A drone that lacks the script's defaults flies at the wrong height, with no warning.** The
+   script's default is 60 m, its scope asks for 60 m too, and the drone is `Drone.new(150)`. No height
+   was sent, and the photo was taken at 30 m while `machine.settings()` said 60 m. README.md says to
+   give the drone the same defaults. Is that enough?
