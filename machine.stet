@@ -178,6 +178,9 @@ pub fn Machine.shift(edit self, run: Run, offset: Point) fails Refusal {
   }
 }
 
+// Says that the latest command wasn't done. So far, the machine goes on as if it had been.
+pub fn Machine.report_not_done(edit self) fails Refusal {}
+
 // Lists the runs that the controls would accept. Those that aren't held come first, in the order
 // that they'd be chosen, and the held ones follow by number.
 pub fn Machine.runs(self) -> List<RunStatus> {
