@@ -30,7 +30,7 @@ pub type Step =
   // Calls the routine this many times, and moves its origin by the Point after each.
   | repeat(u32, Point, RoutineId)
 
-pub type Refusal = unknown_id | too_far | needs_scope | unbalanced_scope | unknown_run
+pub type Refusal = unknown_id | too_far | needs_scope | unbalanced_scope | unknown_run | no_action
 
 Refusal is Shown {
   fn text(self) -> Text {
@@ -40,6 +40,7 @@ Refusal is Shown {
       :needs_scope => "only a scope may take off, land, or start or stop the camera"
       :unbalanced_scope => "the scope doesn't leave flight and the camera as it found them"
       :unknown_run => "the run is over, or isn't from this machine"
+      :no_action => "there's no action to send again"
     }
   }
 }

@@ -55,3 +55,4 @@ expect "{Refusal.unbalanced_scope}"
   == "the scope doesn't leave flight and the camera as it found them"
 
 expect "{Refusal.unknown_run}" == "the run is over, or isn't from this machine"
+expect "{Refusal.no_action}" == "there's no action to send again"

@@ -117,5 +117,7 @@ test "missions that fly alone can interrupt one another, and resume as they were
     expect_to_fly(world)
     world.add_shifts(edit rng)
     expect_to_fly(world)
+    world.add_reports(edit rng)
+    expect_to_fly(world)
   }
 }

@@ -17,6 +17,8 @@ type Model {
   line: List<Place> = [],
   jobs: List<Job> = [],
   running: Job? = none,
+  // The running job's first token has been sent. It only counts as done at the next event.
+  is_acting: Bool = false,
   open: List<ScopeId> = [],
   pending: Deque<Event> = Deque(),
 }
@@ -103,6 +105,11 @@ fn Model.control(edit self, control: Control, run: Run) -> Bool {
   true
 }
 
+// Returns whether the report is accepted. A job that has been canceled is no longer running.
+fn Model.report_not_done(edit self) -> Bool {
+  replace(edit @is_acting, false) and @running is not none
+}
+
 fn Model.not_held(self) -> List<Place> {
   @line.filter(place => not place.is_held).sorted_by(place => -place.urgency)
 }
@@ -123,6 +130,8 @@ fn Model.runs(self) -> List<RunStatus> {
 }
 
 fn Model.next(edit self) -> Event? {
+  if @is_acting and edit @running is some(job) { job.tokens.remove(0) }
+  @is_acting = false
   if @pending.is_empty() {
     if @running.take() is some(job) { @advance(job) } else { @switch() }
   }
@@ -138,12 +147,14 @@ fn Model.advance(edit self, take job: Job) {
     @pending.push_back(:suspended(job.run))
     @jobs.push(Job { ..job, scopes: @open, has_started: true })
   } else {
-    match job.tokens.remove(0) {
+    match job.tokens[0] {
       :open(scope) => @enter(scope)
       :close => @exit()
       :act(action) => @send([action])
     }
 
+    @is_acting = job.tokens[0] is :act(_)
+    if not @is_acting { job.tokens.remove(0) }
     @running = job
   }
 }
@@ -216,10 +227,19 @@ fn settings_in(world: World, open: [ScopeId]) -> [Setting; 4] {
   settings
 }
 
+fn report_to_both(edit model: Model, edit machine: Machine) {
+  if model.report_not_done() {
+    expect machine.report_not_done() succeeds
+  } else {
+    expect machine.report_not_done() fails :no_action
+  }
+}
+
 test "the machine agrees with the plain one, event for event" (seed: u32) {
   for world in worlds.variations(seed) {
     var model = Model { world }, machine = Machine.new(world.script)
     for time, requests in world.schedule {
+      if world.early_reports.has(time) { report_to_both(edit model, edit machine) }
       for request in requests {
         machine.request(request.mission, request.urgency, request.origin)
         model.request(request)
@@ -235,6 +255,7 @@ test "the machine agrees with the plain one, event for event" (seed: u32) {
         }
       }
 
+      if world.late_reports.has(time) { report_to_both(edit model, edit machine) }
       expect machine.runs() == model.runs()
       expect machine.next() == model.next()
     }

@@ -2,7 +2,7 @@
 import missions { Drone, Event, Photo, Point, Run, ScopeId, Settings }
 import random
 import ./farm { Farm }
-import ./worlds { World }
+import ./worlds { Request, World }
 
 fn flights(seed: u32) -> List<List<Event>> {
   worlds.variations(seed).map(world => world.fly().filter_map(event => event))
@@ -121,6 +121,72 @@ test "shifts move a run's own points by their sum, and change no other event" (s
     }
 
     expect world.fly() == expected
+  }
+}
+
+// An action of a run's own steps, and the scopes and settings that it was sent in.
+data Attempt { event: Event?, scopes: List<ScopeId>, settings: Settings }
+
+// Returns each attempt by its time, with the run that made it.
+fn attempts_in(world: World, events: [Event?]) -> Map<Int, (Run, Attempt)> {
+  in_routines = routine_times(world, events)
+  var attempts = Map<Int, (Run, Attempt)>(), running: Run? = none
+  var scopes = List<ScopeId>(), settings = worlds.defaults
+  for time, event in events {
+    match event {
+      some(:started(run) | :resumed(run)) => running = run
+      some(:entered(scope) | :nested(scope)) => scopes.push(scope)
+      some(:exited(_) | :unnested(_)) => _ = scopes.pop()
+      some(:command(:set(setting))) => settings.apply(setting)
+      some(:command(:act(_))) if not in_routines.has(time) => {
+        run = running else panic("only a run that has started can act")
+        attempts[time] = (run, Attempt { event, scopes, settings })
+      }
+      else => {}
+    }
+  }
+
+  attempts
+}
+
+fn attempts_alone(world: World, request: Request) -> List<Attempt> {
+  alone = World { script: world.script, scopes: world.scopes, schedule: [[request]] }
+  attempts_in(alone, alone.fly()).map((_, made) => made.1)
+}
+
+test "a run repeats an action until it's done, and only finishes once it has done them all" (
+  seed: u32,
+) {
+  var rng = random.new(u64(seed))
+  for variation in 0..10 {
+    var world = World.new(u64(seed) * 10 + u64(variation))
+    if variation % 2 == 0 {
+      world.add_controls(edit rng)
+      world.add_shifts(edit rng)
+    }
+
+    world.add_reports(edit rng)
+    events = world.fly()
+    attempts = attempts_in(world, events)
+
+    // These are by run number.
+    plans = world.schedule.flat_map(made => made.map(request => attempts_alone(world, request)))
+    var done = List.filled(plans.size, 0), shifts = List.filled(plans.size, List<Point>())
+    for time, event in events {
+      if world.controls.get(time) is some(controls) {
+        for (control, run) in controls {
+          if control is :shift(offset) { shifts[run.number].push(offset) }
+        }
+      }
+
+      if event is some(:finished(run)) { expect done[run.number] == plans[run.number].size }
+      (run, attempt) = attempts.get(time) else continue
+      planned = plans[run.number][done[run.number]]
+      expect attempt == Attempt { ..planned, event: shifted(planned.event, shifts[run.number]) }
+      if not world.early_reports.has(time + 1) and not world.late_reports.has(time + 1) {
+        done[run.number] += 1
+      }
+    }
   }
 }
 

@@ -1,5 +1,5 @@
-// Random scripts, requests and controls, and what the machine does with them. There are few scopes,
-// so that missions often share one, nest it differently or open it inside itself.
+// Random scripts, requests, controls and reports, and what the machine does with them. There are
+// few scopes, so that missions often share one, nest it differently or open it inside itself.
 import missions {
   Action, Event, Machine, MissionId, Point, RoutineId, Run, Scope, ScopeId, Script, Setting,
   Settings, Step,
@@ -32,6 +32,10 @@ pub data World {
   schedule: List<List<Request>> = [],
   // The controls that are tried after those requests.
   controls: List<List<(Control, Run)>> = [],
+  // The times at which the latest command is reported as not done: before the requests, and after
+  // the controls.
+  early_reports: Set<Int> = Set(),
+  late_reports: Set<Int> = Set(),
 }
 
 pub fn World.new(seed: u64) -> World {
@@ -108,7 +112,17 @@ pub fn World.add_shifts(edit self, edit rng: Rng) {
   }
 }
 
-// Ten worlds, each without controls, then with all but shifts, and then with those too.
+// Reports are tried whatever the latest event is, so most of them are refused.
+pub fn World.add_reports(edit self, edit rng: Rng) {
+  rarity = 2 + rng.below(4)
+  for time in 0..@schedule.size {
+    if rng.below(rarity) == 0 { @early_reports.add(time) }
+    if rng.below(rarity) == 0 { @late_reports.add(time) }
+  }
+}
+
+// Ten worlds, each without controls, then with all but shifts, then with those too, and then with
+// reports as well.
 pub fn variations(seed: u32) -> List<World> {
   var rng = random.new(u64(seed)), worlds = List<World>()
   for variation in 0..10 {
@@ -117,6 +131,8 @@ pub fn variations(seed: u32) -> List<World> {
     world.add_controls(edit rng)
     worlds.push(world)
     world.add_shifts(edit rng)
+    worlds.push(world)
+    world.add_reports(edit rng)
     worlds.push(world)
   }
 
@@ -127,6 +143,10 @@ pub fn variations(seed: u32) -> List<World> {
 pub fn World.fly(self) -> List<Event?> {
   var machine = Machine.new(@script), events = List<Event?>()
   while events.size < @schedule.size or events[events.size - 1] is not none {
+    if @early_reports.has(events.size) {
+      machine.report_not_done() catch :no_action {}
+    }
+
     if @schedule.get(events.size) is some(requests) {
       for request in requests {
         machine.request(request.mission, request.urgency, request.origin)
@@ -137,6 +157,10 @@ pub fn World.fly(self) -> List<Event?> {
       for (control, run) in controls {
         control.apply(edit machine, run) catch :unknown_run {}
       }
+    }
+
+    if @late_reports.has(events.size) {
+      machine.report_not_done() catch :no_action {}
     }
 
     events.push(machine.next())
