@@ -1,11 +1,7 @@
 # Notes
 
 ## Open questions
-- Is it right to refuse a shift just when a request at the shifted origin would be refused? The
-  ticket gives no limit, but a point past 2,147,483,647 m can't be sent, so rule 7 needs one. Like a
-  request's, this one counts the whole mission without signs, even the points already sent. So near
-  that distance it can refuse a shift although the points that are left, if any, would fit. Counting
-  only those would take a walk of the run's saved calls, against rule 11, or more work at each call.
+None.
 
 ## Rules that must always hold
 1. A scope is never entered twice without an exit between, nor exited without an entry. Whenever the
@@ -16,7 +12,8 @@
 4. A resumed mission has exactly the settings that it had before.
 5. However runs are interrupted, canceled, held or reordered, each takes its own actions in order,
    with none lost or repeated, and none moved except by rule 13, until it finishes or is canceled.
-   It takes none while it's held, or after it's canceled.
+   That leaves out those reported as not done, so a run that finishes has sent each of its actions
+   exactly once apart from those. It takes none while it's held, or after it's canceled.
 6. A switch costs only the scopes that differ, however deep the shared scopes or the saved stack,
    and in whatever order runs resume. Choosing the next mission may also cost the logarithm of the
    number waiting, and a switch that's interrupted may have paid for its whole plan.
@@ -28,11 +25,13 @@
 10. Whenever the machine has no next event, each accepted run is either still held or has been
     reported over exactly once, as finished or as canceled.
 11. A control may cost the logarithm of the number of runs, on average, and canceling may also pay
-    to free the run's saved calls.
+    to free the run's saved calls. The cost of a report doesn't grow with saved calls or other runs.
 12. Memory doesn't grow with the number of runs reported over, even while others stay held.
 13. Each point of a run's own steps is sent moved by the sum of the shifts accepted for that run so
     far. No other point moves, so entry and exit routines keep theirs.
 14. Apart from those points, the events are exactly those that there would be without the shifts.
+15. An action that's reported as not done is its run's next, and is sent again with the scopes and
+    settings that it first had.
 
 ## Other rules
 - Missions of equal urgency fly in the order of their requests, and a suspended one keeps its place.
@@ -49,6 +48,8 @@
   nothing. A held run stays held when its urgency changes.
 - A shift has no news, sends no command and leaves the list of runs as it was. A run that has no
   points left can still be shifted.
+- A report that an action wasn't done has no news, sends no command and leaves the list of runs as
+  it was. Canceling another run doesn't stop it being accepted, until the news of that has come.
 - The controls refuse a run that has been canceled or reported finished, or that the machine never
   returned. The list has all the others: first those not held, in the order that they'd be chosen,
   and then the held ones by number.

@@ -103,6 +103,9 @@ internal fn CallStack.step(
   none
 }
 
+// Undoes the latest step, which has to have returned an action. Such a step only moves the address.
+internal fn CallStack.take_back_action(edit self) { @top.address -= 1 }
+
 fn CallStack.call(edit self, call: Call, script: Script) {
   round = @top.round
   if round + 1 < call.times {

@@ -46,6 +46,9 @@ pub type Machine {
   current: Job? = none,
   waiting: Map<Run, Job> = Map(),
   is_running: Bool = false,
+  // The latest event is an action of the running job's own steps, and hasn't been reported as not
+  // done.
+  has_just_acted: Bool = false,
   // What's left of the switch: exit this many scopes, and then enter these, from the last.
   exits_left: u32 = 0,
   entries_left: List<NodeId> = [],
@@ -178,8 +181,17 @@ pub fn Machine.shift(edit self, run: Run, offset: Point) fails Refusal {
   }
 }
 
-// Says that the latest command wasn't done. So far, the machine goes on as if it had been.
-pub fn Machine.report_not_done(edit self) fails Refusal {}
+// Says that the latest event, an action of a run's own steps, wasn't done. The run goes on as if it
+// had never been sent, so it's the run's next action. Call it before the next call of `next`.
+pub fn Machine.report_not_done(edit self) fails Refusal {
+  if not @has_just_acted { fail :no_action }
+  edit job = @current else panic("a running machine has a job")
+  is_canceled = not @queue.standings.has(job.run)
+  if is_canceled { fail :no_action }
+
+  job.stack.take_back_action()
+  @has_just_acted = false
+}
 
 // Lists the runs that the controls would accept. Those that aren't held come first, in the order
 // that they'd be chosen, and the held ones follow by number.
@@ -228,6 +240,7 @@ pub fn Machine.next(edit self) -> Event? {
     }
   }
 
+  @has_just_acted = false
   if @winder.is_crossing() { return @continue_crossing() }
   if not @canceled.is_empty() { return @report_canceled() }
   if @is_running {
@@ -382,6 +395,7 @@ fn Machine.continue_mission(edit self) -> Event? {
 
     if job.stack.is_finished(@script) { return @finish() }
     if job.stack.step(@starts[job.run.mission], job.origin, @script, edit @tree) is some(action) {
+      @has_just_acted = true
       proof own_action_keeps_the_rules(old self, self, action)
       return :command(:act(action))
     }
