@@ -84,6 +84,7 @@ internal fn CallStack.step(
   claim tree.is_child(@top.node, old @top.node) or tree.is_inside(old @top.node, @top.node)
   claim if result is some(action) { @top.node == old @top.node and action.is_neutral() }
   claim if result is some(action) { @has_just_sent(action, origin.east, origin.north, script) }
+  claim if result is not none { @is_after_action(script) }
 
   prove @top.fits(max_reach - origin.extent(), script)
   prove script.is_safe(script.code[@top.address], script.reaches[@top.address])

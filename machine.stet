@@ -56,6 +56,7 @@ pub type Machine {
   claim @tree.agrees_with(@script) and @winder.agrees_with(@script, @tree)
   claim @starts.items.size == @script.missions.size and can_start_all(@starts.items, @script, @tree)
   claim if @is_running { @is_in_mission() } else { @is_in_switch() }
+  claim if @has_just_acted { @can_take_back_action() }
   claim every run, job in @waiting {
     job.run == run and @can_run(job) and @tree.is_inside(job.destination(), job.stack.top.node)
   }
@@ -184,6 +185,12 @@ pub fn Machine.shift(edit self, run: Run, offset: Point) fails Refusal {
 // Says that the latest event, an action of a run's own steps, wasn't done. The run goes on as if it
 // had never been sent, so it's the run's next action. Call it before the next call of `next`.
 pub fn Machine.report_not_done(edit self) fails Refusal {
+  claim never panics
+  claim if succeeds { @is_report_of(old self) } else { identical(self, old self) }
+  claim every observer: Observer {
+    if (old self).agrees_with(observer) { @agrees_with(observer) }
+  }
+
   if not @has_just_acted { fail :no_action }
   edit job = @current else panic("a running machine has a job")
   is_canceled = not @queue.standings.has(job.run)
@@ -297,7 +304,7 @@ fn Machine.should_suspend(self) -> Bool {
 }
 
 fn Machine.suspend(edit self) -> Event {
-  proved require @is_running, @is_free_to_choose(), @needs_switch()
+  proved require @is_running, @is_free_to_choose(), @needs_switch(), not @has_just_acted
 
   claim @keeps_the_rules(old self, result)
 
@@ -372,7 +379,7 @@ fn Machine.continue_switch(edit self) -> Event? {
 }
 
 fn Machine.continue_mission(edit self) -> Event? {
-  proved require @is_running, @is_free_to_choose(), not @should_suspend()
+  proved require @is_running, @is_free_to_choose(), not @should_suspend(), not @has_just_acted
 
   claim never panics except [next_id]
   claim @keeps_the_rules(old self, result)
@@ -420,7 +427,7 @@ fn Machine.continue_mission(edit self) -> Event? {
 
 // Plans to exit every scope, which a switch to another job replaces.
 fn Machine.finish(edit self) -> Event {
-  proved require @is_running, @is_free_to_choose()
+  proved require @is_running, @is_free_to_choose(), not @has_just_acted
 
   claim @keeps_the_rules(old self, result)
 
@@ -433,7 +440,7 @@ fn Machine.finish(edit self) -> Event {
 
 // If the run was the current one, this plans to exit every scope, as `finish` does.
 fn Machine.report_canceled(edit self) -> Event {
-  proved require not @winder.is_crossing(), not @canceled.is_empty()
+  proved require not @winder.is_crossing(), not @canceled.is_empty(), not @has_just_acted
 
   claim @keeps_the_rules(old self, result)
 

@@ -10,7 +10,12 @@ import ./observer { Control, Observer }
 import ./scope_tree { next_id }
 import ./script { MissionId, Refusal, ScopeId, Script }
 
-pub type Call = request(MissionId, Int, Point) | control(Control, Run) | shift(Run, Point) | next
+pub type Call =
+  | request(MissionId, Int, Point)
+  | control(Control, Run)
+  | shift(Run, Point)
+  | report
+  | next
 
 fn use_control(edit machine: Machine, control: Control, run: Run) fails Refusal {
   claim machine.obeys(old machine, control, run, succeeds)
@@ -23,8 +28,8 @@ fn use_control(edit machine: Machine, control: Control, run: Run) fails Refusal 
   }
 }
 
-// For any script, and any requests and controls at any times, every event keeps the rules in
-// observer.stet.
+// For any script, and any requests, controls and reports at any times, every event keeps the rules
+// in observer.stet.
 pub fn every_flight_keeps_the_rules(script: Script, calls: [Call]) -> ProofOnly<Bool> {
   claim result
 
@@ -50,6 +55,7 @@ pub fn every_flight_keeps_the_rules(script: Script, calls: [Call]) -> ProofOnly<
         spec observer = observer.after_control(control, run)
       }
       :shift(run, offset) => machine.shift(run, offset) catch _ { continue }
+      :report => machine.report_not_done() catch _ { continue }
       :next => {
         _event = machine.next()
         spec is_allowed = is_allowed and observer.allows(_event, script)
@@ -90,6 +96,7 @@ pub fn every_mission_resumes_as_it_was(
         spec observer = observer.after_control(control, run)
       }
       :shift(run, offset) => machine.shift(run, offset) catch _ { continue }
+      :report => machine.report_not_done() catch _ { continue }
       :next => {
         event = machine.next()
         if event is some(:command(command)) {
@@ -147,6 +154,7 @@ pub fn every_run_ends_once(script: Script, calls: [Call]) -> ProofOnly<Bool> {
         spec observer = observer.after_control(control, run)
       }
       :shift(run, offset) => machine.shift(run, offset) catch _ { continue }
+      :report => machine.report_not_done() catch _ { continue }
       :next => {
         _event = machine.next()
         spec is_settled = is_settled and (_event is not none or log.is_settled())
@@ -214,6 +222,7 @@ pub fn every_point_moves_by_its_shifts(script: Script, calls: [Call]) -> ProofOn
         machine.shift(run, offset) catch _ { continue }
         spec totals = totals.with_entry(run, (totals.get(run) else Total {}).plus(offset))
       }
+      :report => machine.report_not_done() catch _ { continue }
       :next => {
         _event = machine.next()
         spec is_in_place = is_in_place

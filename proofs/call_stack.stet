@@ -37,6 +37,17 @@ internal spec fn CallStack.has_just_sent(
     and action.is_moved_from(planned, @top.offset.east + east, @top.offset.north + north)
 }
 
+// Whether the instruction before the next is an action, which can be run again.
+internal spec fn CallStack.is_after_action(self, script: Script) -> Bool {
+  script.code.get(Int(@top.address) - 1) is some(:act(_)) and @top.round == 0
+}
+
+// Whether this is `earlier`, one instruction further back.
+internal spec fn CallStack.is_one_before(self, earlier: CallStack) -> Bool {
+  self == CallStack { ..earlier, top: Frame { ..earlier.top, address: @top.address } }
+    and @top.address + 1 == earlier.top.address
+}
+
 spec fn Frame.fits(self, reach: Int, script: Script) -> Bool {
   @address < script.code.size
     and @offset.extent() + script.reaches[@address] <= reach

@@ -164,6 +164,24 @@ spec fn Machine.is_shift_of(self, earlier: Machine, run: Run, offset: Point) -> 
     and job.origin.north == Int(was.origin.north) + offset.north
 }
 
+// The running job is just past an action, and the drone is still in the scopes that it was sent in.
+spec fn Machine.can_take_back_action(self) -> Bool {
+  @is_running
+    and not @winder.is_crossing()
+    and @current is some(job)
+    and job.stack.is_after_action(@script)
+    and job.stack.top.node == @winder.node
+}
+
+// Whether the running job has gone back one instruction, and nothing else has changed.
+spec fn Machine.is_report_of(self, earlier: Machine) -> Bool {
+  identical(self, Machine { ..earlier, current: @current, has_just_acted: false })
+    and earlier.current is some(was)
+    and @current is some(job)
+    and job == Job { ..was, stack: job.stack }
+    and job.stack.is_one_before(was.stack)
+}
+
 proof fn own_action_keeps_the_rules(earlier: Machine, now: Machine, action: Action) {
   require now.is_running, now.is_free_to_choose(), now.flies(earlier.script)
   require action.is_neutral()
