@@ -8,7 +8,7 @@ part proofs/call_stack
 
 import ./commands { Action, Point }
 import ./scope_tree { NodeId, ScopeTree, next_id, root }
-import ./script { Call, MissionId, Script, max_reach }
+import ./script { Call, MissionId, Script, ScopeId, max_reach }
 
 internal type Frame {
   // The scopes that the mission has open.
@@ -85,6 +85,9 @@ internal fn CallStack.step(
   claim if result is some(action) { @top.node == old @top.node and action.is_neutral() }
   claim if result is some(action) { @has_just_sent(action, origin.east, origin.north, script) }
   claim if result is not none { @is_after_action(script) }
+  claim if (old self).is_before_action(script) {
+    result is not none and (old self).is_one_before(self)
+  }
 
   prove @top.fits(max_reach - origin.extent(), script)
   prove script.is_safe(script.code[@top.address], script.reaches[@top.address])

@@ -2,7 +2,7 @@
 
 part proofs/machine
 
-import ./call_stack { CallStack, can_start_all, starts_of }
+import ./call_stack { ActionStep, CallStack, can_start_all, starts_of }
 import ./commands { Action, Command, Point, Settings }
 import ./events { Event, Progress, Run, RunStatus }
 import ./observer { Control, Observer, Plan, is_choice, is_first }
@@ -71,7 +71,7 @@ pub type Machine {
 pub fn Machine.new(take script: Script) -> Machine {
   claim never panics except [next_id]
   claim result.flies(script) and result.agrees_with(Observer { settings: script.defaults })
-  claim every run: Run { result.origin_of(run) is none }
+  claim every run: Run { result.origin_of(run) is none } and result.acting_run() is none
 
   var tree = ScopeTree.new(script.defaults)
   starts = starts_of(script, edit tree)
@@ -100,8 +100,8 @@ pub fn Machine.request(
 
   claim if succeeds { result.mission == mission }
   claim if succeeds {
-    @origin_of(result) == origin and every other: Run {
-      other == result or @origin_of(other) == (old self).origin_of(other)
+    @origin_of(result) == origin and (old self).job_of(result) is none and every other: Run {
+      other == result or @job_of(other) == (old self).job_of(other)
     }
   }
 
@@ -160,6 +160,7 @@ pub fn Machine.set_urgency(edit self, run: Run, urgency: Int) fails Refusal {
 pub fn Machine.shift(edit self, run: Run, offset: Point) fails Refusal {
   claim never panics
   claim if succeeds { @is_shift_of(old self, run, offset) } else { identical(self, old self) }
+  claim if succeeds { @moves_pending_step(old self, run, offset) }
   claim every observer: Observer {
     if (old self).agrees_with(observer) {
       @agrees_with(observer)
@@ -187,8 +188,16 @@ pub fn Machine.shift(edit self, run: Run, offset: Point) fails Refusal {
 pub fn Machine.report_not_done(edit self) fails Refusal {
   claim never panics
   claim if succeeds { @is_report_of(old self) } else { identical(self, old self) }
+  claim every run: Run { @pending_step(run) == (old self).pending_step(run) }
   claim every observer: Observer {
-    if (old self).agrees_with(observer) { @agrees_with(observer) }
+    if (old self).agrees_with(observer) {
+      @agrees_with(observer)
+        and if (old self).acting_run() is some(run) and observer.places.has(run) {
+          succeeds
+        } else {
+          fails :no_action
+        }
+    }
   }
 
   if not @has_just_acted { fail :no_action }
@@ -226,6 +235,7 @@ pub fn Machine.next(edit self) -> Event? {
   claim never panics except [next_id]
   claim @keeps_the_rules(old self, result)
   claim @keeps_origins(old self) and @acts_from_origin(result)
+  claim @keeps_next_actions(old self, result)
 
   // However urgent a waiting job is, no mission moves while an entry or exit is under way.
   claim if (old @winder).is_crossing() {
@@ -384,11 +394,14 @@ fn Machine.continue_mission(edit self) -> Event? {
   claim never panics except [next_id]
   claim @keeps_the_rules(old self, result)
   claim @keeps_origins(old self) and @acts_from_origin(result)
+  claim @keeps_next_actions(old self, result)
 
   edit job = @current else panic("a running machine has a job")
   while job.stack.top.node == @winder.node {
     invariant @tree.agrees_with(@script) and can_start_all(@starts.items, @script, @tree)
     invariant old @current is some(was) and job == Job { ..was, stack: job.stack }
+    invariant old @current is some(was)
+      and if was.stack.is_before_action(@script) { job.stack == was.stack }
     invariant every _, other in @waiting { @plan_of(other) == (old self).plan_of(other) }
     invariant every observer: Observer {
       if (old self).agrees_with(observer) { @agrees_with(observer) }

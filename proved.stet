@@ -2,10 +2,11 @@
 
 part proofs/proved
 
-import ./commands { Action, Point }
+import ./call_stack { ActionStep }
+import ./commands { Action, Point, Settings }
 import ./drone { Drone }
 import ./events { Event, Run }
-import ./machine { Machine }
+import ./machine { Machine, own_action_is_pending }
 import ./observer { Control, Observer }
 import ./scope_tree { next_id }
 import ./script { MissionId, Refusal, ScopeId, Script }
@@ -245,6 +246,108 @@ spec data Total { east: Int = 0, north: Int = 0 }
 
 spec fn Total.plus(self, point: Point) -> Total {
   Total { east: @east + point.east, north: @north + point.north }
+}
+
+// A report is accepted just when the latest event is an unreported action of a run's own steps, and
+// that run hasn't been canceled. The run then doesn't finish before its next action, which is the
+// same one, moved by the shifts since, and in the same scopes and settings.
+pub fn every_reported_action_comes_back(script: Script, calls: [Call]) -> ProofOnly<Bool> {
+  claim result
+
+  var machine = Machine.new(script)
+  spec var log = ActionLog {}
+  spec var is_right = true
+  spec var observer = Observer { settings: script.defaults }
+  for call in calls {
+    invariant is_right and machine.flies(script) and machine.agrees_with(observer)
+    invariant log.describes(machine, script)
+
+    match call {
+      :request(mission, urgency, origin) => {
+        _run = machine.request(mission, urgency, origin) catch _ { continue }
+        spec observer = observer.after_request(_run, urgency, machine.first_scopes(mission))
+      }
+      :control(control, run) => {
+        use_control(edit machine, control, run) catch _ { continue }
+        spec observer = observer.after_control(control, run)
+      }
+      :shift(run, offset) => {
+        spec earlier = machine
+        machine.shift(run, offset) catch _ { continue }
+        proof attempts_follow_shift(log, earlier, machine, run, offset, script)
+        spec log = log.after_shift(run, offset)
+      }
+      :report => {
+        spec is_due = log.acting is some(run) and observer.places.has(run)
+        machine.report_not_done() catch _ {
+          spec is_right = is_right and not is_due
+          continue
+        }
+
+        spec is_right = is_right and is_due
+        spec log = ActionLog { ..log, acting: none }
+      }
+      :next => {
+        spec earlier = machine
+        _event = machine.next()
+        proof own_action_is_pending(machine, _event, observer, script)
+        proof attempts_follow_event(log, earlier, machine, _event, observer, script)
+        spec is_right = is_right and log.allows(_event, machine.is_in_routine(), observer)
+        spec log = log.after(_event, machine.is_in_routine(), observer)
+        spec observer = observer.after(_event)
+      }
+    }
+  }
+
+  proof_only(is_right)
+}
+
+// One of a run's own actions as it was sent, and the sum of the run's shifts since.
+spec data Attempt {
+  action: Action,
+  scopes: List<ScopeId>,
+  settings: Settings,
+  shifts: Total = Total {},
+}
+
+// What a caller would write down about its runs' own actions.
+spec data ActionLog {
+  // The actions that have been sent and don't yet count as done.
+  attempts: SpecMap<Run, Attempt> = SpecMap<Run, Attempt>(),
+  // The run whose attempt is the latest event, and hasn't been reported. The others all have been.
+  acting: Run? = none,
+}
+
+spec fn ActionLog.after_shift(self, run: Run, offset: Point) -> ActionLog {
+  attempt = @attempts.get(run) else return self
+  shifted = Attempt { ..attempt, shifts: attempt.shifts.plus(offset) }
+  ActionLog { ..self, attempts: @attempts.with_entry(run, shifted) }
+}
+
+spec fn ActionLog.reported(self) -> SpecMap<Run, Attempt> {
+  if @acting is some(run) { @attempts.without(run) } else { @attempts }
+}
+
+spec fn ActionLog.after(self, event: Event?, is_in_routine: Bool, observer: Observer) -> ActionLog {
+  match (event, observer.running) {
+    (some(:canceled(run)), _) => ActionLog { attempts: @reported().without(run) }
+    (some(:command(:act(action))), some(run)) if not is_in_routine => {
+      attempt = Attempt { action, scopes: observer.open, settings: observer.settings }
+      ActionLog { attempts: @reported().with_entry(run, attempt), acting: run }
+    }
+    else => ActionLog { attempts: @reported() }
+  }
+}
+
+spec fn ActionLog.allows(self, event: Event?, is_in_routine: Bool, observer: Observer) -> Bool {
+  if event is some(:finished(run)) { return not @reported().has(run) }
+  if is_in_routine { return true }
+  some(:command(:act(action))) = event else return true
+  run = observer.running else return false
+  first = @reported().get(run) else return true
+  action.is_moved_from(first.action, first.shifts.east, first.shifts.north)
+    and observer.open == first.scopes
+    and observer.settings == first.settings
 }
 
 // A machine may only panic in `next_id`, and that doesn't while there's a 32-bit id left.

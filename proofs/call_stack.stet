@@ -42,6 +42,34 @@ internal spec fn CallStack.is_after_action(self, script: Script) -> Bool {
   script.code.get(Int(@top.address) - 1) is some(:act(_)) and @top.round == 0
 }
 
+internal spec fn CallStack.is_before_action(self, script: Script) -> Bool {
+  script.code.get(Int(@top.address)) is some(:act(_))
+}
+
+// An action as the script has it, how far it's to be moved, and the scopes that it's in.
+internal spec data ActionStep { planned: Action, east: Int, north: Int, scopes: List<ScopeId> }
+
+internal spec fn ActionStep.moved_by(self, offset: Point) -> ActionStep {
+  ActionStep { ..self, east: @east + offset.east, north: @north + offset.north }
+}
+
+// The instruction that's `back` before the next, if it's an action.
+internal spec fn CallStack.action_step(
+  self,
+  back: Int,
+  origin: Point,
+  script: Script,
+  tree: ScopeTree,
+) -> ActionStep? {
+  some(:act(planned)) = script.code.get(Int(@top.address) - back) else return none
+  ActionStep {
+    planned,
+    east: Int(origin.east) + @top.offset.east,
+    north: Int(origin.north) + @top.offset.north,
+    scopes: tree.path(@top.node),
+  }
+}
+
 // Whether this is `earlier`, one instruction further back.
 internal spec fn CallStack.is_one_before(self, earlier: CallStack) -> Bool {
   self == CallStack { ..earlier, top: Frame { ..earlier.top, address: @top.address } }

@@ -99,7 +99,7 @@ internal spec fn Machine.obeys(
   is_accepted: Bool,
 ) -> Bool {
   @flies(earlier.script)
-    and @keeps_origins(earlier)
+    and identical(self, Machine { ..earlier, queue: @queue, canceled: @canceled })
     and (is_accepted or identical(self, earlier))
     and every observer: Observer {
       if earlier.agrees_with(observer) {
@@ -136,7 +136,7 @@ internal spec fn Machine.has_just_sent(
   @job_of(run) is some(job) and job.stack.has_just_sent(action, east, north, @script)
 }
 
-spec fn Machine.acts_from_origin(self, event: Event?) -> Bool {
+internal spec fn Machine.acts_from_origin(self, event: Event?) -> Bool {
   some(:command(:act(action))) = event else return true
   @is_in_routine()
     or (@is_running
@@ -182,6 +182,60 @@ spec fn Machine.is_report_of(self, earlier: Machine) -> Bool {
     and job.stack.is_one_before(was.stack)
 }
 
+// The run whose action is the latest event, unless that has been reported as not done.
+internal spec fn Machine.acting_run(self) -> Run? {
+  if @has_just_acted { @current?.run } else { none }
+}
+
+// The action that the run has just sent and that can still be reported, or else its next
+// instruction if that's an action.
+internal spec fn Machine.pending_step(self, run: Run) -> ActionStep? {
+  job = try @job_of(run)
+  job.stack.action_step(Int(@acting_run() == run), job.origin, @script, @tree)
+}
+
+// Whether each run whose next instruction was an action has it pending still, unless the event is
+// that it's canceled.
+internal spec fn Machine.keeps_next_actions(self, earlier: Machine, event: Event?) -> Bool {
+  @has_just_acted == (event is some(:command(:act(_))) and not @is_in_routine())
+    and every run: Run {
+      if earlier.acting_run() != run and earlier.pending_step(run) is some(step) {
+        event == :canceled(run) or (@pending_step(run) == step and event != :finished(run))
+      }
+    }
+}
+
+internal spec fn Machine.moves_pending_step(
+  self,
+  earlier: Machine,
+  run: Run,
+  offset: Point,
+) -> Bool {
+  @acting_run() == earlier.acting_run() and every other: Run {
+    if earlier.pending_step(other) is some(step) {
+      @pending_step(other) == if other == run { step.moved_by(offset) } else { step }
+    }
+  }
+}
+
+// Whether an event that's a run's own action is its pending step, sent in that step's scopes and
+// settings. `observer` hasn't seen the event.
+internal spec fn Machine.has_sent_pending_step(
+  self,
+  event: Event?,
+  observer: Observer,
+  script: Script,
+) -> Bool {
+  if @is_in_routine() { return @acting_run() is none }
+  some(:command(:act(action))) = event else return @acting_run() is none
+  observer.running is some(run)
+    and @acting_run() == run
+    and @pending_step(run) is some(step)
+    and action.is_moved_from(step.planned, step.east, step.north)
+    and observer.open == step.scopes
+    and observer.settings == script.settings_in(step.scopes)
+}
+
 proof fn own_action_keeps_the_rules(earlier: Machine, now: Machine, action: Action) {
   require now.is_running, now.is_free_to_choose(), now.flies(earlier.script)
   require action.is_neutral()
@@ -190,4 +244,17 @@ proof fn own_action_keeps_the_rules(earlier: Machine, now: Machine, action: Acti
   }
 
   claim now.keeps_the_rules(earlier, :command(:act(action)))
+}
+
+internal proof fn own_action_is_pending(
+  machine: Machine,
+  event: Event?,
+  observer: Observer,
+  script: Script,
+) {
+  require machine.flies(script), machine.agrees_with(observer.after(event))
+  require machine.acts_from_origin(event)
+  require machine.has_just_acted
+    == (event is some(:command(:act(_))) and not machine.is_in_routine())
+  claim machine.has_sent_pending_step(event, observer, script)
 }

@@ -1,6 +1,6 @@
 // Why a mission resumes as it was: between routines, flight and the camera depend only on which
 // scopes are open, and a mission resumes in the scopes that it was suspended in. And then, why each
-// run ends once, and why its points move by its shifts.
+// run ends once, why its points move by its shifts, and why a reported action comes back.
 
 part of proved
 
@@ -96,4 +96,44 @@ spec fn has_origins(machine: Machine, totals: SpecMap<Run, Total>) -> Bool {
   every run: Run {
     if machine.origin_of(run) is some(origin) { totals.get(run) == Total {}.plus(origin) }
   }
+}
+
+// Whether each attempt's run is still at the step that sent it.
+spec fn ActionLog.describes(self, machine: Machine, script: Script) -> Bool {
+  machine.acting_run() == @acting and every run, attempt in @attempts {
+    machine.pending_step(run) is some(step) and attempt.is_of(step, script)
+  }
+}
+
+spec fn Attempt.is_of(self, step: ActionStep, script: Script) -> Bool {
+  @action.is_moved_from(step.planned, step.east - @shifts.east, step.north - @shifts.north)
+    and @scopes == step.scopes
+    and @settings == script.settings_in(@scopes)
+}
+
+proof fn attempts_follow_shift(
+  log: ActionLog,
+  earlier: Machine,
+  now: Machine,
+  run: Run,
+  offset: Point,
+  script: Script,
+) {
+  require log.describes(earlier, script), now.moves_pending_step(earlier, run, offset)
+  claim log.after_shift(run, offset).describes(now, script)
+}
+
+proof fn attempts_follow_event(
+  log: ActionLog,
+  earlier: Machine,
+  now: Machine,
+  event: Event?,
+  observer: Observer,
+  script: Script,
+) {
+  require log.describes(earlier, script), now.keeps_next_actions(earlier, event)
+  require now.has_sent_pending_step(event, observer, script)
+
+  claim log.allows(event, now.is_in_routine(), observer)
+  claim log.after(event, now.is_in_routine(), observer).describes(now, script)
 }
