@@ -68,8 +68,8 @@ pub fn every_flight_keeps_the_rules(script: Script, calls: [Call]) -> ProofOnly<
   proof_only(is_allowed)
 }
 
-// Until the drone refuses a command, every mission resumes with the drone in the air or on the
-// ground, and its camera on or off, just as when it was last suspended.
+// Until the drone refuses a command for anything but its charge, every mission resumes with the
+// drone in the air or on the ground, and its camera on or off, just as when it was last suspended.
 pub fn every_mission_resumes_as_it_was(
   script: Script,
   calls: [Call],
@@ -101,7 +101,9 @@ pub fn every_mission_resumes_as_it_was(
       :next => {
         event = machine.next()
         if event is some(:command(command)) {
-          drone.obey(command) catch _ { break }
+          drone.obey(command) catch fault {
+            if fault is not :battery_too_low { break }
+          }
         }
 
         spec state = (drone.is_flying, drone.is_camera_on)
