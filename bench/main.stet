@@ -1,5 +1,5 @@
 // Times the machine, and exits with 1 if a switch pays for more than the scopes that differ, or a
-// shift for the depth or number of runs.
+// shift or a report for the depth or number of runs.
 import missions { Machine, MissionId, Point, RoutineId, Run, Scope, ScopeId, Script }
 
 // A switch that visited every shared scope or other mission would be hundreds of times slower, so
@@ -67,9 +67,19 @@ fn take_turns(edit machine: Machine, other: Run) {
   run_until_mission_has_control(edit machine)
 }
 
-// Prints and returns the best times for a switch and the one back, in nanoseconds: for an
-// interruption, and then by the controls. The third is for shifting a running and a waiting run.
-fn time_switches(load: Load) -> (F64, F64, F64) {
+// The best times, in nanoseconds.
+data Times {
+  // For a switch and the one back: for an interruption, and by the controls.
+  interrupted: F64,
+  controlled: F64,
+  // For shifting a running and a waiting run.
+  shifted: F64,
+  // For reporting an action as not done, and sending it again.
+  reported: F64,
+}
+
+// Prints the times too.
+fn time_switches(load: Load) -> Times {
   var script = Script.new()
   shared = add_scopes(edit script, load.shared, 20)
   high = add_scopes(edit script, load.own, 40)
@@ -86,6 +96,11 @@ fn time_switches(load: Load) -> (F64, F64, F64) {
   for _ in 0..load.queued { machine.request(look, urgency: -1) }
   running = fly_to_first_photo(edit machine, survey, 0)
 
+  reported = best_time(() => {
+    machine.report_not_done()
+    _ = machine.next()
+  })
+
   interrupted = best_time(() => interrupt_and_resume(edit machine, look))
   other = machine.request(look, urgency: -1)
   controlled = best_time(() => take_turns(edit machine, other))
@@ -97,8 +112,8 @@ fn time_switches(load: Load) -> (F64, F64, F64) {
   Console.print(
     "{load}: {interrupted.to_fixed(0)} ns there and back, {controlled.to_fixed(0)} ns by the controls"
   )
-  Console.print("  {shifted.to_fixed(0)} ns for two shifts")
-  (interrupted, controlled, shifted)
+  Console.print("  {shifted.to_fixed(0)} ns for two shifts, {reported.to_fixed(0)} ns for a report")
+  Times { interrupted, controlled, shifted, reported }
 }
 
 fn best_time<E>(work: fn() fails E) -> F64 fails E {
@@ -158,13 +173,19 @@ fn main() -> u8 {
   for load in loads {
     times = time_switches(load)
     allowed = F64(load.own) * allowed_slowdown
-    if times.0 > smallest.0 * allowed or times.1 > smallest.1 * allowed {
+    if times.interrupted > smallest.interrupted * allowed
+        or times.controlled > smallest.controlled * allowed {
       Log.line("a switch is paying for more than the scopes that differ, with {load}")
       return 1
     }
 
-    if times.2 > smallest.2 * allowed_slowdown {
+    if times.shifted > smallest.shifted * allowed_slowdown {
       Log.line("a shift is paying for saved calls or other runs, with {load}")
+      return 1
+    }
+
+    if times.reported > smallest.reported * allowed_slowdown {
+      Log.line("a report is paying for saved calls or other runs, with {load}")
       return 1
     }
   }
