@@ -26,7 +26,8 @@ fn main() {
   survey = script.add_mission("survey", [:inside([flight, high], row)])
   closer_look = script.add_mission("closer look", [:inside([flight, zoomed], photo)])
 
-  var machine = Machine.new(script), drone = Drone.new(full_charge: 1000)
+  var drone = Drone.new(full_charge: 1000, settings: script.defaults)
+  var machine = Machine.new(script)
   machine.request(survey)
   while machine.next_command() is some(command) {
     Console.print("{command}")
@@ -63,7 +64,7 @@ demo/main.stet adds a battery change. Try it with `stet build demo/main.stet -o 
 
 | Call | What it does |
 |-|-|
-| `Script.new(defaults)` | Starts a script. If you give default settings, give the drone the same ones. |
+| `Script.new(defaults)` | Starts a script, with the settings that hold outside every scope. |
 | `script.add_scope(scope)` | Adds a scope. Its settings can be height, speed, zoom and band. |
 | `script.add_routine(steps)` | Adds steps for others to call: `:act`, `:call`, `:inside` and `:repeat`. |
 | `script.add_mission(name, steps)` | Adds steps that can be requested. |
@@ -97,9 +98,21 @@ nothing but scopes. Steps may fly, photograph and swap the battery. Taken togeth
 routines need as many take-offs as landings, and as many camera starts as stops. Only the counts
 matter, so a scope may land on entry and take off on exit, or do both in one routine.
 
-A switch doesn't restore the drone's position, so the flight home belongs in the exit routine that
-lands, as above. If a step flies home, an interruption after it can leave the drone to land
-elsewhere.
+**Any entry or exit routine that lands should first fly to where it's to land,** since a flight in a
+step is shifted, and isn't flown again on resuming. `flight` does so above, and a stop on a pad is
+`Scope { name: "pad", entry: [:fly_to(pad), :land], exit: [:take_off] }`. A routine that only lands
+does so wherever a shift or an interruption has left the drone.
+
+**The defaults are never sent at the start.** The machine takes it that the drone has them, and only
+sends changes. A drone that starts at its own 30 m photographs there, although the script and
+`machine.settings()` say 60 m. So start it with the script's:
+
+```stet
+var script = Script.new(Settings { height: 60 })
+var drone = Drone.new(full_charge: 1000, settings: script.defaults)
+```
+
+Set a real drone's height, speed, zoom and band from `script.defaults` before the first command.
 
 The three `add_` calls, `request` and the controls fail with a `Refusal`. That changes nothing, and
 uses up no id.

@@ -32,7 +32,7 @@ fn Farm.new() -> Farm {
 
 fn main() {
   farm = Farm.new()
-  var machine = Machine.new(farm.script), drone = Drone.new(full_charge)
+  var drone = Drone.new(full_charge, farm.script.defaults), machine = Machine.new(farm.script)
   machine.request(farm.survey)
 
   while machine.next() is some(event) {
