@@ -18,8 +18,8 @@ None.
    and in whatever order runs resume. Choosing the next mission may also cost the logarithm of the
    number waiting, and a switch that's interrupted may have paid for its whole plan.
 7. A mission that has been accepted doesn't fail in flight on an offset or an id.
-8. So long as the drone has obeyed every command, a mission resumes with the camera on or off, and
-   the drone in the air or on the ground, just as when it was suspended.
+8. So long as the drone has refused no command except for its charge, a mission resumes with the
+   camera on or off, and the drone in the air or on the ground, just as when it was suspended.
 9. If a new drone can fly each mission alone, then however they interrupt one another, it never
    refuses a command for any reason but its charge.
 10. Whenever the machine has no next event, each accepted run is either still held or has been

@@ -75,6 +75,7 @@ demo/main.stet adds a battery change. Try it with `stet build demo/main.stet -o 
 | `machine.set_urgency(run, urgency)` | Has a run interrupt, or give way, by a new urgency. |
 | `machine.shift(run, offset)` | Adds a `Point` to every point that the run's own steps send from now on. Shifts add up. |
 | `machine.runs()` | Lists the runs that those five controls can be used on. Each has its urgency, whether it's held, and whether it's unstarted, running or suspended. |
+| `machine.report_not_done()` | Says that the latest event, an action of a run's own steps, wasn't done. It becomes that run's next action. |
 | `machine.next()` | Returns the next command, or news of a scope or a mission. It's none when every run is over or held, and every scope has been exited. |
 | `machine.next_command()` | Does the same, and skips the news. |
 | `machine.describe(event)` | Words an event for a log. |
@@ -82,8 +83,8 @@ demo/main.stet adds a battery change. Try it with `stet build demo/main.stet -o 
 | `drone.obey(command)` | Simulates a command, or fails if it's impossible, such as a photo with the camera off. |
 
 The machine does no input or output, and assumes that each command is done before you ask for the
-next. Two missions share a scope if they reach it through the same scopes in the same order.
-NOTES.md has the finer rules.
+next, unless you report that it wasn't. Two missions share a scope if they reach it through the same
+scopes in the same order. NOTES.md has the finer rules.
 
 Requests, controls and the list can be used between any two events. To stay down for rain, hold
 every run: the drone exits all its scopes, and waits for a release or a request. A run that's
@@ -114,8 +115,8 @@ var drone = Drone.new(full_charge: 1000, settings: script.defaults)
 
 Set a real drone's height, speed, zoom and band from `script.defaults` before the first command.
 
-The three `add_` calls, `request` and the controls fail with a `Refusal`. That changes nothing, and
-uses up no id.
+The three `add_` calls, `request`, the controls and `report_not_done` fail with a `Refusal`. That
+changes nothing, and uses up no id.
 
 | Refusal | Why |
 |-|-|
@@ -124,10 +125,79 @@ uses up no id.
 | `:too_far` | The offsets could pass 2,147,483,647 m. A shift is judged as a request for the whole mission at the shifted origin. |
 | `:unknown_id` | An id is out of range for the script. |
 | `:unknown_run` | The run has been canceled or reported finished, or this machine never returned it. |
+| `:no_action` | The latest event isn't an action of a run's own steps, or it has been reported already, or the run has been canceled since. |
 
 If several steps are at fault, the first of them gives the reason. An id from another script isn't
 caught when it's in range, and names whatever has that number in this one. Nor is another
 machine's run, if both its number and its mission match one here.
+
+## When the battery runs low
+
+If the drone refuses a photo, a flight or a battery swap of a run's own steps, report it before you
+ask for the next event. Otherwise it counts as done, and the run can finish without it.
+
+```stet
+import local/missions { Drone, Machine, Point, Scope, Script }
+
+fn main() {
+  var script = Script.new()
+  flight = script.add_scope(Scope {
+    name: "flight",
+    entry: [:take_off, :start_camera],
+    exit: [:stop_camera, :fly_to(Point {}), :land],
+  })
+
+  photos = script.add_routine([
+    :act(:photograph(Point { east: 100 })),
+    :act(:photograph(Point { east: -100 })),
+  ])
+  survey = script.add_mission("survey", [:inside([flight], photos)])
+  battery_change = script.add_mission("battery change", [:act(:swap_battery)])
+
+  var drone = Drone.new(full_charge: 250, settings: script.defaults)
+  var machine = Machine.new(script)
+  machine.request(survey)
+  while machine.next_command() is some(command) {
+    Console.print("{command}")
+    drone.obey(command) catch :battery_too_low {
+      Console.print("  refused")
+      machine.report_not_done()
+      machine.request(battery_change, urgency: 1)
+    }
+  }
+}
+```
+
+```text
+take off
+start camera
+photograph (100, 0)
+photograph (-100, 0)
+  refused
+stop camera
+fly to (0, 0)
+land
+swap battery
+take off
+start camera
+photograph (-100, 0)
+stop camera
+fly to (0, 0)
+land
+```
+
+The run goes on as if the action had never been sent. So it's suspended if it's held or outranked,
+even if that was its last action. The action comes back in the same scopes and settings, moved by
+all the shifts accepted by then, unless you cancel the run. Requests and controls may come before or
+after the report.
+
+It has these limits:
+- **You must still keep enough charge for the flight home.** An action of an entry or exit routine
+  can't be reported, and the drone will take a photo that leaves it too little to get back.
+  demo/main.stet keeps a reserve.
+- **A point that a full battery can't reach comes back for as long as you report it,** so the loop
+  above would never end. To give up on the point, don't report it. Or cancel the run.
+- The battery change has to be more urgent than the run, or the action comes straight back.
 
 ## What a switch costs
 
@@ -150,6 +220,9 @@ Once it's reported over, the calls are freed and the rest is reused.
 A shift only changes the run's origin, however deep its stack. On a run picked at random, it takes
 about 30 ns among 1,000 runs, and 0.3 µs among five million.
 
+Reporting an action and sending it again take about 10 to 15 ns, with a million saved calls or
+100,000 other runs as with none.
+
 A switch is planned in full when it begins, at about 3 ns for each scope that differs. One that's
 interrupted has paid that for scopes that it never reached.
 
@@ -163,8 +236,8 @@ routines that each call the one before in two different scopes come to 420 MB.
 
 ## What's proved, and what's tested
 
-These are proved of the events from `next`, for any script and any requests and controls at any
-times. observer.stet and proved.stet state them.
+These are proved of the events from `next`, for any script and any requests, controls and reports
+at any times. observer.stet and proved.stet state them.
 - **Entries and exits alternate** for every scope, and the innermost is closed first. When `next`
   returns none, every scope has been exited.
 - **Each run ends once.** When `next` returns none, each accepted run is still held, or has been
@@ -173,13 +246,17 @@ times. observer.stet and proved.stet state them.
   then is part of an entry or exit routine.
 - **A run's own points move by the sum of its shifts.** Each is measured from the origin of the
   request, plus the shifts accepted for that run so far.
+- **An action that's reported as not done comes back.** Its run doesn't finish before its next
+  action, which is the same one, moved by the shifts since, and in the same scopes and settings.
+- **A report is accepted exactly when** the latest event is an action of a run's own steps, it
+  hasn't been reported already, and that run hasn't been canceled.
 - **Shared scopes are left alone.** A switch only exits scopes that the most urgent mission doesn't
   share, and only enters those on the way down to that mission's. Held and canceled runs don't
   count, and an entry or exit that has begun isn't affected by a later request or control.
 - **A resumed mission has the settings and the scopes that it was suspended with.**
-- **It also has flight and the camera as they were.** So long as the drone has obeyed every command,
-  it's in the air or on the ground, with its camera on or off, just as when the mission was
-  suspended.
+- **It also has flight and the camera as they were.** So long as the drone has refused no command
+  except for its charge, it's in the air or on the ground, with its camera on or off, just as when
+  the mission was suspended.
 - **Entry and exit routines are sent whole, and no shift moves their points.** News of an entry or
   exit follows all of its routine, in order, and a switch sends no other action.
 - **The settings are the script's.** At every action and piece of news, the commands so far add up
@@ -189,8 +266,9 @@ times. observer.stet and proved.stet state them.
   one that has gone longest since it was requested, released or given a different urgency. One is
   only suspended if it's held, or for a mission that goes before it.
 
-No proof says that a mission follows its steps. So it's only tested which step comes next, how far
-its repeats have moved a point, which scopes it begins and ends in, and whether it has more to do.
+No proof says that a mission follows its steps. So apart from an action that's reported, it's only
+tested which step comes next, how far its repeats have moved a point, which scopes it begins and
+ends in, and whether it has more to do.
 
 These are proved of single calls:
 - While an entry or exit is under way, no mission starts, stops or advances. At any other time,
@@ -204,9 +282,10 @@ These are proved of single calls:
 - A control is accepted exactly when its run has the number and mission of one that this machine
   returned, which hasn't been canceled or reported finished. A shift also needs the whole mission's
   offsets to be in range from the new origin.
-- An `add_` call, request or control that's refused changes nothing. An `add_` call that's accepted
-  returns the id of what it added.
+- An `add_` call, request, control or report that's refused changes nothing. An `add_` call that's
+  accepted returns the id of what it added.
 - A shift changes nothing in the machine but that run's origin, and never panics.
+- A report only takes its run back by one action, and never panics.
 - `next_command` returns the first command that `next` gives, and only returns none if `next` does.
 - `Machine.new` and `next` never panic, so an accepted mission can't fail in flight on an offset or
   an id. That leaves out running out of memory, or having 2^32 nestings of scopes.
@@ -220,9 +299,10 @@ These are proved of single calls:
 
 These are only tested:
 - That a mission takes the actions and opens the scopes that its steps name, with none lost,
-  repeated or moved, and that it ends. Also that an entry or exit sends just the settings that it
-  changes, with no other values on the way. On random scripts, interruptions and controls, every
-  event is compared with a slow, plain machine's.
+  repeated or moved, leaving out those reported as not done, and that it ends. Also that an entry or
+  exit sends just the settings that it changes, with no other values on the way. On random scripts,
+  interruptions, controls and reports, every event is compared with a slow, plain machine's, and
+  each run's actions with those that it sends alone.
 - That apart from the shifted points, the events are exactly those without the shifts. Random
   flights are flown with and without them.
 - The list of runs, which is compared with the plain machine's too.
@@ -233,7 +313,7 @@ These are only tested:
 - The cost of a whole switch. test/switch_cost.sh fails if the time for each scope that differs
   grows tenfold with many shared scopes, saved calls, scopes that differ, or queued or suspended
   missions. It times interruptions, and switches by the controls. It also fails if the time for a
-  shift grows tenfold.
+  shift or a report grows tenfold.
 - The words for events and failures, which reason a refusal gives, and which fault the drone gives
   when it refuses an action.
 
