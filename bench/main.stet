@@ -78,8 +78,8 @@ data Times {
   reported: F64,
 }
 
-// Prints the times too.
-fn time_switches(load: Load) -> Times {
+// Times switches, shifts and reports under the load, and prints the times too.
+fn time_operations(load: Load) -> Times {
   var script = Script.new()
   shared = add_scopes(edit script, load.shared, 20)
   high = add_scopes(edit script, load.own, 40)
@@ -161,7 +161,7 @@ fn main() -> u8 {
   time_survey(0)
   time_survey(2)
 
-  smallest = time_switches(Load {})
+  smallest = time_operations(Load {})
   loads = [
     Load { shared: 1_000_000 },
     Load { own: 1000 },
@@ -171,7 +171,7 @@ fn main() -> u8 {
   ]
 
   for load in loads {
-    times = time_switches(load)
+    times = time_operations(load)
     allowed = F64(load.own) * allowed_slowdown
     if times.interrupted > smallest.interrupted * allowed
         or times.controlled > smallest.controlled * allowed {
