@@ -4,6 +4,7 @@ import missions {
   Action, Drone, Machine, MissionId, Point, RoutineId, Run, Scope, ScopeId, Script, Step,
 }
 import random { Rng }
+import ./farm { camera_scope, flight_scope }
 import ./worlds { Request, World }
 
 // No flight here is long enough to use it up.
@@ -59,10 +60,7 @@ fn can_fly_alone(script: Script, mission: MissionId) -> Bool {
 
 fn world_of_missions_that_fly_alone(edit rng: Rng) -> World {
   var script = Script.new(), routines: List<RoutineId> = [script.add_routine([])]
-  var scopes: List<ScopeId> = [
-    script.add_scope(Scope { name: "flight", entry: [:take_off], exit: [:land] }),
-    script.add_scope(Scope { name: "camera", entry: [:start_camera], exit: [:stop_camera] }),
-  ]
+  var scopes: List<ScopeId> = [script.add_scope(flight_scope), script.add_scope(camera_scope)]
 
   for _ in 0..3 {
     scope = script.add_scope(any_scope(edit rng)) catch _ { continue }

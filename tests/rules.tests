@@ -1,7 +1,7 @@
 // The rules in NOTES.md, checked from the events alone, in case the plain machine shares a mistake.
-import missions { Drone, Event, Photo, Point, Run, ScopeId, Settings }
+import missions { Event, Photo, Point, Run, ScopeId, Settings }
 import random
-import ./farm { Farm }
+import ./farm { Farm, high_photos }
 import ./worlds { Request, World }
 
 fn flights(seed: u32) -> List<List<Event>> {
@@ -191,21 +191,21 @@ test "a run repeats an action until it's done, and only finishes once it has don
 }
 
 type Small = Int where 0 <= it <= 15
-data Interruption { delay: Small, urgency: Small, is_recharge: Bool }
+data Interruption { delay: Small, urgency: Small, is_battery_change: Bool }
 
 test "however it's interrupted, the drone takes every photo once, as planned" (
   interruptions: List<Interruption>,
 ) {
-  var farm = Farm.new(), drone = Drone.new(1_000_000), looks = List<Photo>()
+  var farm = Farm.new(), looks = List<Photo>()
   farm.machine.request(farm.survey)
   for at, interruption in interruptions {
     for _ in 0..interruption.delay {
-      if farm.machine.next() is some(:command(command)) { drone.obey(command) }
-      expect farm.machine.settings() == drone.settings
+      if farm.machine.next() is some(:command(command)) { farm.drone.obey(command) }
+      expect farm.machine.settings() == farm.drone.settings
     }
 
-    if interruption.is_recharge {
-      farm.machine.request(farm.recharge, interruption.urgency)
+    if interruption.is_battery_change {
+      farm.machine.request(farm.battery, interruption.urgency)
     } else {
       place = Point { north: i32(at + 1) }
       farm.machine.request(farm.look, interruption.urgency, place)
@@ -213,21 +213,16 @@ test "however it's interrupted, the drone takes every photo once, as planned" (
     }
   }
 
-  while farm.machine.next_command() is some(command) { drone.obey(command) }
-
-  survey = [0, 10, 20].map(east => Photo {
-    place: Point { east: i32(east) },
-    settings: Settings { height: 40 },
-  })
-
-  expect drone.photos.sorted_by(photo => photo.place.north) == survey + looks
-  expect not drone.is_flying and not drone.is_camera_on
+  _ = farm.fly_until("none")
+  expect farm.drone.photos.sorted_by(photo => photo.place.north)
+    == high_photos([0, 50, 100]) + looks
+  expect not farm.drone.is_flying and not farm.drone.is_camera_on
 }
 
 test "under any controls, a run takes its photos in order, and none while held or canceled" (
   seed: u32,
 ) {
-  var rng = random.new(u64(seed)), farm = Farm.new(), drone = Drone.new(1_000_000)
+  var rng = random.new(u64(seed)), farm = Farm.new()
 
   // Each survey's photos are as far north as its number.
   runs =
@@ -244,10 +239,11 @@ test "under any controls, a run takes its photos in order, and none while held o
 
     event = farm.machine.next()
     if event is some(:finished(run)) { expect taken[run.number] == 3 }
-    if event is some(:command(command)) { drone.obey(command) }
+    if event is some(:command(command)) { farm.drone.obey(command) }
     if event is some(:command(:act(:photograph(place)))) {
       expect not is_held[place.north] and not is_canceled[place.north]
-      expect place.east == 10 * taken[place.north] and drone.settings == Settings { height: 40 }
+      expect place.east == 50 * taken[place.north]
+        and farm.drone.settings == Settings { height: 60 }
       taken[place.north] += 1
     }
   }
