@@ -1,5 +1,5 @@
 // Telling the machine that an action wasn't done, on a drone whose battery can't last a survey.
-import missions { MissionId, Point, Run, RunStatus }
+import missions { MissionId, Point, Run, RunStatus, Step }
 import ./farm { Farm, climbing, coming_down, descending, going_up, high_photos }
 
 const entering: List<Text> = going_up + climbing
@@ -10,9 +10,8 @@ const battery_change: List<Text> =
 
 // Adds a mission in the survey's scopes, with photos so many meters east of (0, 0).
 fn Farm.add_photos(edit self, name: Str, easts: [i32]) -> MissionId {
-  @add_mission(name, [@flight, @camera, @high], easts.map(east => :act(:photograph(Point {
-    east,
-  }))))
+  steps = easts.map(east => Step.act(:photograph(Point { east })))
+  @add_mission(name, [@flight, @camera, @high], steps)
 }
 
 fn Farm.add_pair(edit self) -> MissionId { @add_photos("pair", [100, -100]) }
@@ -144,4 +143,26 @@ test "a point that a full battery can't reach comes back for as long as it's rep
   }
 
   expect farm.drone.photos.is_empty()
+}
+
+test "two runs each have an action to send again" {
+  var farm = Farm.new(survey_photos: 2)
+  post = farm.add_mission("fence", [farm.flight], [:act(:fly_to(Point { east: 10, north: 20 }))])
+  farm.start(farm.survey)
+  farm.machine.report_not_done()
+  fence = farm.machine.request(post, urgency: 1)
+  expect farm.fly_until("fly to (10, 20)") == [
+    "suspended survey", "height 30 m", "exited high", "stop camera", "exited camera",
+    "started fence", "fly to (10, 20)",
+  ]
+
+  farm.machine.report_not_done()
+  farm.machine.set_urgency(fence, -1)
+  farm.machine.shift(fence, Point { east: 1, north: 1 })
+  expect farm.fly_until("none") == [
+    "suspended fence", "start camera", "entered camera", "height 60 m", "entered high",
+    "resumed survey", "photograph (0, 0)", "photograph (50, 0)", "finished survey", "height 30 m",
+    "exited high", "stop camera", "exited camera", "resumed fence", "fly to (11, 21)",
+    "finished fence", "fly to (0, 0)", "land", "exited flight", "none",
+  ]
 }
