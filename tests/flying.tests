@@ -5,7 +5,7 @@ import missions {
 }
 import random { Rng }
 import ./farm { camera_scope, flight_scope }
-import ./worlds { Request, World }
+import ./worlds { Operation, Request, World }
 
 // No flight here is long enough to use it up.
 const full_charge = u32.max_value()
@@ -74,7 +74,7 @@ fn world_of_missions_that_fly_alone(edit rng: Rng) -> World {
   }
 
   // Few long missions would fly if they were drawn whole, so each one adds to the last that flew.
-  var schedule = List.filled(600, List<Request>())
+  var timeline = List.filled(600, List<Operation>())
   for _ in 0..8 {
     nesting = any_nesting(edit rng, scopes)
     var steps = List<Step>()
@@ -87,13 +87,14 @@ fn world_of_missions_that_fly_alone(edit rng: Rng) -> World {
 
       // Later requests tend to be more urgent, so most of them interrupt.
       for _ in 0..2 * steps.size {
-        time = rng.below(schedule.size)
-        schedule[time].push(Request { mission, urgency: time + rng.below(20), origin: Point {} })
+        time = rng.below(timeline.size)
+        request = Request { mission, urgency: time + rng.below(20), origin: Point {} }
+        timeline[time].push(:request(request))
       }
     }
   }
 
-  World { script, schedule }
+  World { script, timeline }
 }
 
 fn expect_to_fly(world: World) {

@@ -1,7 +1,7 @@
 // A slow, plain machine to compare the real one with. It writes each mission out in full, keeps
 // open scopes in lists, and works settings out from the defaults every time.
 import missions { Action, Event, Machine, Point, Run, RunStatus, ScopeId, Setting, Step }
-import ./worlds { Control, Request, World }
+import ./worlds { Control, Operation, Request, World }
 
 type Token = open(ScopeId) | close | act(Action)
 
@@ -36,11 +36,11 @@ fn tokens_of(world: World, steps: [Step], origin: Point) -> List<Token> {
         tokens += tokens_of(world, world.routines[Int(routine)], origin)
         for _ in scopes { tokens.push(:close) }
       }
-      :repeat(times, shift, routine) => {
+      :repeat(times, stride, routine) => {
         var moved = origin
         for _ in 0..times {
           tokens += tokens_of(world, world.routines[Int(routine)], moved)
-          moved = sum_of(moved, shift)
+          moved = sum_of(moved, stride)
         }
       }
     }
@@ -108,6 +108,18 @@ fn Model.control(edit self, control: Control, run: Run) -> Bool {
 // Returns whether the report is accepted. A job that has been canceled is no longer running.
 fn Model.report_not_done(edit self) -> Bool {
   replace(edit @is_acting, false) and @running is not none
+}
+
+// Returns whether the operation is accepted.
+fn Model.try_operation(edit self, operation: Operation) -> Bool {
+  match operation {
+    :request(request) => {
+      @request(request)
+      true
+    }
+    :control(control, run) => @control(control, run)
+    :report => @report_not_done()
+  }
 }
 
 fn Model.not_held(self) -> List<Place> {
@@ -227,35 +239,14 @@ fn settings_in(world: World, open: [ScopeId]) -> [Setting; 4] {
   settings
 }
 
-fn report_to_both(edit model: Model, edit machine: Machine) {
-  if model.report_not_done() {
-    expect machine.report_not_done() succeeds
-  } else {
-    expect machine.report_not_done() fails :no_action
-  }
-}
-
 test "the machine agrees with the plain one, event for event" (seed: u32) {
   for world in worlds.variations(seed) {
     var model = Model { world }, machine = Machine.new(world.script)
-    for time, requests in world.schedule {
-      if world.early_reports.has(time) { report_to_both(edit model, edit machine) }
-      for request in requests {
-        machine.request(request.mission, request.urgency, request.origin)
-        model.request(request)
+    for operations in world.timeline {
+      for operation in operations {
+        expect operation.try_on(edit machine) == model.try_operation(operation)
       }
 
-      if world.controls.get(time) is some(controls) {
-        for (control, run) in controls {
-          if model.control(control, run) {
-            expect control.apply(edit machine, run) succeeds
-          } else {
-            expect control.apply(edit machine, run) fails :unknown_run
-          }
-        }
-      }
-
-      if world.late_reports.has(time) { report_to_both(edit model, edit machine) }
       expect machine.runs() == model.runs()
       expect machine.next() == model.next()
     }

@@ -100,8 +100,9 @@ test "random missions fly from the furthest origin that the rule allows, and no 
   var world = World.new(u64(seed))
   var machine = Machine.new(world.script)
   room = world.missions.map(steps => largest - reach(world, steps))
-  for edit requests in world.schedule {
-    for edit request in requests {
+  for edit operations in world.timeline {
+    for edit operation in operations {
+      :request(request) = edit operation else continue
       meters = room[Int(request.mission)]
       request.origin = heading.at(meters)
       if meters < largest {
@@ -110,6 +111,5 @@ test "random missions fly from the furthest origin that the rule allows, and no 
     }
   }
 
-  expect world.fly().count(event => event is some(:finished(_)))
-    == world.schedule.sum(requests => requests.size)
+  expect world.fly().count(event => event is some(:finished(_))) == world.requests().size
 }

@@ -2,7 +2,24 @@
 import missions { Event, Photo, Point, Run, ScopeId, Settings }
 import random
 import ./farm { Farm, high_photos }
-import ./worlds { Request, World }
+import ./worlds { Operation, Request, World }
+
+// What a caller has asked of one run, whether or not the machine accepted it.
+data Orders { is_held: Bool = false, is_canceled: Bool = false, shifts: List<Point> = [] }
+
+// Adds the operations to each run's orders, which are kept by its number.
+fn note(edit orders: List<Orders>, operations: [Operation]) {
+  for operation in operations {
+    match operation {
+      :request(_) => orders.push(Orders {})
+      :control(:cancel, run) => orders[run.number].is_canceled = true
+      :control(:hold, run) => orders[run.number].is_held = true
+      :control(:release, run) => orders[run.number].is_held = false
+      :control(:shift(offset), run) => orders[run.number].shifts.push(offset)
+      :control(:set_urgency(_), _) | :report => {}
+    }
+  }
+}
 
 fn flights(seed: u32) -> List<List<Event>> {
   worlds.variations(seed).map(world => world.fly().filter_map(event => event))
@@ -34,36 +51,25 @@ test "a resumed mission has the settings that it was suspended with" (seed: u32)
       if event is :canceled(run) { saved.swap_remove(run) }
     }
 
-    expect saved.all((run, _) => is_left_held(world, run)) and settings == worlds.defaults
+    var orders = List<Orders>()
+    for operations in world.timeline { note(edit orders, operations) }
+    expect saved.all((run, _) => orders[run.number].is_held) and settings == worlds.defaults
   }
 }
 
-fn is_left_held(world: World, run: Run) -> Bool {
-  tried = world.controls.flat_map(controls => controls)
-  tried.last_where(pair => pair == (:hold, run) or pair == (:release, run)) == (:hold, run)
-}
-
-test "whenever there's no next event, each run is held or has been reported over once" (seed: u32) {
+test "whenever there's no next event, each run is held or has ended once" (seed: u32) {
   for world in worlds.variations(seed) {
-    var requests = 0, held = Set<Int>(), canceled = Set<Int>(), reported = Set<Int>()
+    var orders = List<Orders>(), ended = Set<Int>()
     for time, event in world.fly() {
-      if world.schedule.get(time) is some(made) { requests += made.size }
-      if world.controls.get(time) is some(controls) {
-        for (control, run) in controls {
-          if control is :cancel { canceled.add(run.number) }
-          if control is :hold { held.add(run.number) }
-          if control is :release { held.swap_remove(run.number) }
-        }
-      }
-
+      note(edit orders, world.operations_at(time))
       if event is some(:finished(run) | :canceled(run)) {
-        expect reported.add(run.number)
-        expect canceled.has(run.number) == (event is some(:canceled(_)))
+        expect ended.add(run.number)
+        expect orders[run.number].is_canceled == (event is some(:canceled(_)))
       }
 
       if event is none {
-        for number in 0..requests {
-          expect reported.has(number) or (held.has(number) and not canceled.has(number))
+        for number, asked in orders {
+          expect ended.has(number) or (asked.is_held and not asked.is_canceled)
         }
       }
     }
@@ -106,17 +112,12 @@ test "shifts move a run's own points by their sum, and change no other event" (s
     in_routines = routine_times(world, unshifted)
     world.add_shifts(edit rng)
 
-    var shifts = Map<Run, List<Point>>(), running: Run? = none, expected = copy unshifted
+    var orders = List<Orders>(), running: Run? = none, expected = copy unshifted
     for time, event in unshifted {
-      if world.controls.get(time) is some(controls) {
-        for (control, run) in controls {
-          if control is :shift(offset) { shifts.get_or_insert(run, []).push(offset) }
-        }
-      }
-
+      note(edit orders, world.operations_at(time))
       if event is some(:started(run) | :resumed(run)) { running = run }
-      if not in_routines.has(time) and running is some(run) and shifts.get(run) is some(own) {
-        expected[time] = shifted(event, own)
+      if not in_routines.has(time) and running is some(run) {
+        expected[time] = shifted(event, orders[run.number].shifts)
       }
     }
 
@@ -150,7 +151,7 @@ fn attempts_in(world: World, events: [Event?]) -> Map<Int, (Run, Attempt)> {
 }
 
 fn attempts_alone(world: World, request: Request) -> List<Attempt> {
-  alone = World { script: world.script, scopes: world.scopes, schedule: [[request]] }
+  alone = World { script: world.script, scopes: world.scopes, timeline: [[:request(request)]] }
   attempts_in(alone, alone.fly()).map((_, made) => made.1)
 }
 
@@ -160,32 +161,25 @@ test "a run repeats an action until it's done, and only finishes once it has don
   var rng = random.new(u64(seed))
   for variation in 0..10 {
     var world = World.new(u64(seed) * 10 + u64(variation))
+    world.add_reports(edit rng)
     if variation % 2 == 0 {
-      world.add_controls(edit rng)
       world.add_shifts(edit rng)
+      world.add_controls(edit rng)
     }
 
-    world.add_reports(edit rng)
     events = world.fly()
     attempts = attempts_in(world, events)
 
     // These are by run number.
-    plans = world.schedule.flat_map(made => made.map(request => attempts_alone(world, request)))
-    var done = List.filled(plans.size, 0), shifts = List.filled(plans.size, List<Point>())
+    alone = world.requests().map(request => attempts_alone(world, request))
+    var done = List.filled(alone.size, 0), orders = List<Orders>()
     for time, event in events {
-      if world.controls.get(time) is some(controls) {
-        for (control, run) in controls {
-          if control is :shift(offset) { shifts[run.number].push(offset) }
-        }
-      }
-
-      if event is some(:finished(run)) { expect done[run.number] == plans[run.number].size }
+      note(edit orders, world.operations_at(time))
+      if event is some(:finished(run)) { expect done[run.number] == alone[run.number].size }
       (run, attempt) = attempts.get(time) else continue
-      planned = plans[run.number][done[run.number]]
-      expect attempt == Attempt { ..planned, event: shifted(planned.event, shifts[run.number]) }
-      if not world.early_reports.has(time + 1) and not world.late_reports.has(time + 1) {
-        done[run.number] += 1
-      }
+      due = alone[run.number][done[run.number]]
+      expect attempt == Attempt { ..due, event: shifted(due.event, orders[run.number].shifts) }
+      if not world.operations_at(time + 1).has(:report) { done[run.number] += 1 }
     }
   }
 }

@@ -22,20 +22,50 @@ pub fn Control.apply(self, edit machine: Machine, run: Run) {
   }
 }
 
-// The lists hold what was added to the script, in the order of its ids.
+// What a caller can do between two events.
+pub type Operation = request(Request) | control(Control, Run) | report
+
+// Returns whether the machine accepts it. A control may only be refused because its run is over,
+// and a report because there's no action. Any other refusal fails.
+pub fn Operation.try_on(self, edit machine: Machine) -> ignorable Bool {
+  match self {
+    :request(request) => _ = machine.request(request.mission, request.urgency, request.origin)
+    :control(control, run) => control.apply(edit machine, run) catch :unknown_run { return false }
+    :report => machine.report_not_done() catch :no_action { return false }
+  }
+
+  true
+}
+
 pub data World {
   script: Script,
+  // These hold what was added to the script, in the order of its ids.
   scopes: List<Scope> = [],
   routines: List<List<Step>> = [],
   missions: List<List<Step>> = [],
-  // The requests that are made before each of the first calls of `next`.
-  schedule: List<List<Request>> = [],
-  // The controls that are tried after those requests.
-  controls: List<List<(Control, Run)>> = [],
-  // The times at which the latest command is reported as not done: before the requests, and after
-  // the controls.
-  early_reports: Set<Int> = Set(),
-  late_reports: Set<Int> = Set(),
+  // The operations that are tried at each time, which is the number of calls of `next` so far.
+  timeline: List<List<Operation>> = [],
+}
+
+pub fn World.operations_at(self, time: Int) -> [Operation] { @timeline.get(time) else [] }
+
+// In the order of their runs' numbers.
+pub fn World.requests(self) -> List<Request> { @timeline.flat_map(requests_in) }
+
+fn requests_in(operations: [Operation]) -> List<Request> {
+  operations.filter_map(operation => if operation is :request(request) { request } else { none })
+}
+
+// For each time, the runs that have been requested by the end of it.
+fn World.runs_by_time(self) -> List<List<Run>> {
+  var runs = List<Run>()
+  @timeline.map(operations => {
+    for request in requests_in(operations) {
+      runs.push(Run { mission: request.mission, number: runs.size })
+    }
+
+    copy runs
+  })
 }
 
 pub fn World.new(seed: u64) -> World {
@@ -56,68 +86,72 @@ pub fn World.new(seed: u64) -> World {
     world.routines.push(steps)
   }
 
-  world.schedule = List.filled(1 + rng.below(80), List<Request>())
+  world.timeline = List.filled(1 + rng.below(80), List<Operation>())
   for _ in 0..3 {
     steps = random_steps(edit rng, scopes, routines)
     mission = world.script.add_mission("", steps)
     world.missions.push(steps)
     for _ in 0..=rng.below(3) {
       request = Request { mission, urgency: rng.below(5), origin: random_point(edit rng) }
-      world.schedule[rng.below(world.schedule.size)].push(request)
+      world.timeline[rng.below(world.timeline.size)].push(:request(request))
     }
   }
 
   world
 }
 
+// Puts an operation anywhere among the others of its time, except that a control follows the
+// requests, since it may be for one of them. So each kind can be added to a world in any order.
+fn World.mix_in(edit self, time: Int, operation: Operation, edit rng: Rng) {
+  edit operations = @timeline[time]
+  var earliest = 0
+  if operation is :control(_, _)
+      and operations.find_last_where(other => other is :request(_)) is some(at) {
+    earliest = at + 1
+  }
+
+  operations.insert(earliest + rng.below(operations.size - earliest + 1), operation)
+}
+
 // Most of the controls are for one of the latest runs, which are the likeliest not to be over.
 pub fn World.add_controls(edit self, edit rng: Rng) {
   rarity = 1 + rng.below(8)
-  var runs = List<Run>(), controls = List.filled(@schedule.size, List<(Control, Run)>())
-  for time, requests in @schedule {
-    for request in requests {
-      runs.push(Run { mission: request.mission, number: runs.size })
-    }
-
+  runs_by_time = @runs_by_time()
+  for time, runs in runs_by_time {
     if runs.is_empty() or rng.below(rarity) > 0 { continue }
     for _ in 0..=rng.below(3) {
       choices = runs.last_items(if rng.below(3) == 0 { runs.size } else { 3 })
-      controls[time].push((random_control(edit rng), choices[rng.below(choices.size)]))
+      run = choices[rng.below(choices.size)]
+      @mix_in(time, :control(random_control(edit rng), run), edit rng)
     }
   }
 
   // Half of the flights end with no run held.
   if rng.below(2) == 0 {
+    end = @timeline.size - 1
+    var runs = copy runs_by_time[end]
     rng.shuffle(edit runs)
-    for run in runs { controls[controls.size - 1].push((:release, run)) }
+    for run in runs { @timeline[end].push(:control(:release, run)) }
   }
-
-  @controls = controls
 }
 
-// Puts shifts among the controls, which have to be added first.
 pub fn World.add_shifts(edit self, edit rng: Rng) {
-  var runs = List<Run>()
-  for time, requests in @schedule {
-    for request in requests {
-      runs.push(Run { mission: request.mission, number: runs.size })
-    }
-
-    edit controls = @controls[time]
+  for time, runs in @runs_by_time() {
     for run in runs {
       while rng.below(8) == 0 {
-        controls.insert(rng.below(controls.size + 1), (:shift(random_point(edit rng)), run))
+        @mix_in(time, :control(:shift(random_point(edit rng)), run), edit rng)
       }
     }
   }
 }
 
-// Reports are tried whatever the latest event is, so most of them are refused.
+// Reports are tried whatever the latest event is, and sometimes twice, so most of them are refused.
 pub fn World.add_reports(edit self, edit rng: Rng) {
   rarity = 2 + rng.below(4)
-  for time in 0..@schedule.size {
-    if rng.below(rarity) == 0 { @early_reports.add(time) }
-    if rng.below(rarity) == 0 { @late_reports.add(time) }
+  for time in 0..@timeline.size {
+    for _ in 0..2 {
+      if rng.below(rarity) == 0 { @mix_in(time, :report, edit rng) }
+    }
   }
 }
 
@@ -139,30 +173,11 @@ pub fn variations(seed: u32) -> List<World> {
   worlds
 }
 
-// Returns what each call of `next` gave, until the schedule has ended and the machine is idle.
+// Returns what each call of `next` gave, until the timeline has ended and the machine is idle.
 pub fn World.fly(self) -> List<Event?> {
   var machine = Machine.new(@script), events = List<Event?>()
-  while events.size < @schedule.size or events[events.size - 1] is not none {
-    if @early_reports.has(events.size) {
-      machine.report_not_done() catch :no_action {}
-    }
-
-    if @schedule.get(events.size) is some(requests) {
-      for request in requests {
-        machine.request(request.mission, request.urgency, request.origin)
-      }
-    }
-
-    if @controls.get(events.size) is some(controls) {
-      for (control, run) in controls {
-        control.apply(edit machine, run) catch :unknown_run {}
-      }
-    }
-
-    if @late_reports.has(events.size) {
-      machine.report_not_done() catch :no_action {}
-    }
-
+  while events.size < @timeline.size or events[events.size - 1] is not none {
+    for operation in @operations_at(events.size) { operation.try_on(edit machine) }
     events.push(machine.next())
   }
 
