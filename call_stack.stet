@@ -125,7 +125,7 @@ fn CallStack.call(edit self, call: Call, script: Script) {
 
   @top.address = call.address
   @top.round = 0
-  @top.offset = @top.offset.plus(call.shift.times(round))
+  @top.offset = @top.offset.plus(call.stride.times(round))
 }
 
 fn CallStack.return_to_caller(edit self, start: CallStack) {

@@ -44,12 +44,12 @@ internal spec fn Action.is_neutral(self) -> Bool {
   self is :fly_to(_) | :photograph(_) | :swap_battery
 }
 
-// Whether this is `planned`, with its point so many meters further east and north.
-internal spec fn Action.is_moved_from(self, planned: Action, east: Int, north: Int) -> Bool {
-  match (planned, self) {
+// Whether this is `scripted`, with its point so many meters further east and north.
+internal spec fn Action.is_moved_from(self, scripted: Action, east: Int, north: Int) -> Bool {
+  match (scripted, self) {
     (:fly_to(from), :fly_to(to)) | (:photograph(from), :photograph(to)) =>
       to.east == from.east + east and to.north == from.north + north
-    else => self == planned
+    else => self == scripted
   }
 }
 

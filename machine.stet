@@ -5,13 +5,13 @@ part proofs/machine
 import ./call_stack { ActionStep, CallStack, can_start_all, starts_of }
 import ./commands { Action, Command, Point, Settings }
 import ./events { Event, Progress, Run, RunStatus }
-import ./observer { Control, Observer, Plan, is_choice, is_first }
+import ./observer { Control, Observer, Bookmark, is_choice, is_first }
 import ./run_queue { RunQueue, Standing }
 import ./scope_tree { NodeId, ScopeTree, next_id, one_deeper_is_child, parent_is_inside, root }
 import ./script { MissionId, Reach, Refusal, ScopeId, Script, extended_reach, max_reach }
 import ./winder { Winder }
 
-// A run that hasn't been reported over.
+// A run that hasn't been announced as over.
 type Job {
   run: Run,
   // That of the request, plus every shift since.
@@ -40,7 +40,7 @@ pub type Machine {
   winder: Winder,
   requests: Int = 0,
   queue: RunQueue = RunQueue.new(),
-  // These have left the queue, and keep their jobs until they're reported.
+  // These have left the queue, and keep their jobs until they're announced.
   canceled: Deque<Run> = Deque(),
   // The job that's running, or else the one that the drone is being switched to.
   current: Job? = none,
@@ -63,7 +63,7 @@ pub type Machine {
   claim if @current is some(job) { @can_run(job) and not @waiting.has(job.run) }
   claim every run, _ in @queue.standings { @has_job_for(run) }
   claim every run in @canceled.items() { run.number < @requests and not @queue.standings.has(run) }
-  // No job is kept for a run that has been reported over.
+  // No job is kept for a run that has been announced as over.
   claim every run: Run {
     if @has_job_for(run) { @queue.standings.has(run) or @canceled.items().has(run) }
   }
@@ -243,7 +243,7 @@ pub fn Machine.next(edit self) -> Event? {
       and identical(self, Machine { ..old self, winder: @winder })
   }
 
-  // At any other time, a cancellation is reported at once.
+  // At any other time, a cancellation is announced at once.
   claim if not (old @winder).is_crossing() and (old @canceled).items().first() is some(run) {
     result == :canceled(run)
   }
@@ -259,7 +259,7 @@ pub fn Machine.next(edit self) -> Event? {
 
   @has_just_acted = false
   if @winder.is_crossing() { return @continue_crossing() }
-  if not @canceled.is_empty() { return @report_canceled() }
+  if not @canceled.is_empty() { return @announce_cancellation() }
   if @is_running {
     return if @should_suspend() { @suspend() } else { @continue_mission() }
   }
@@ -402,7 +402,7 @@ fn Machine.continue_mission(edit self) -> Event? {
     invariant old @current is some(was) and job == Job { ..was, stack: job.stack }
     invariant old @current is some(was)
       and if was.stack.is_before_action(@script) { job.stack == was.stack }
-    invariant every _, other in @waiting { @plan_of(other) == (old self).plan_of(other) }
+    invariant every _, other in @waiting { @bookmark_of(other) == (old self).bookmark_of(other) }
     invariant every observer: Observer {
       if (old self).agrees_with(observer) { @agrees_with(observer) }
     }
@@ -452,7 +452,7 @@ fn Machine.finish(edit self) -> Event {
 }
 
 // If the run was the current one, this plans to exit every scope, as `finish` does.
-fn Machine.report_canceled(edit self) -> Event {
+fn Machine.announce_cancellation(edit self) -> Event {
   proved require not @winder.is_crossing(), not @canceled.is_empty(), not @has_just_acted
 
   claim @keeps_the_rules(old self, result)

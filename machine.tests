@@ -1,4 +1,4 @@
-test "nothing is kept of a run that has been reported over, even while others stay held" {
+test "nothing is kept of a run that has been announced as over, even while others stay held" {
   var script = Script.new()
   leg = script.add_routine([:act(:fly_to(Point {}))])
   row = script.add_mission("", [:repeat(3, Point { north: 1 }, leg)])

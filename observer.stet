@@ -12,8 +12,8 @@ pub type Control = cancel | hold | release | set_urgency(Int)
 // that was neither held nor canceled.
 internal spec data Sent { action: Action, settings: Settings, could_run_act: Bool }
 
-// `scopes` are those that a run starts in, or else those that it was last suspended in.
-internal spec data Plan { scopes: List<ScopeId>, suspended_with: Settings? = none }
+// Where a run will go on from: the scopes that it starts in, or those it was last suspended in.
+internal spec data Bookmark { scopes: List<ScopeId>, suspended_with: Settings? = none }
 
 // A run gets the next turn when it's requested, and whenever a control changes its place.
 internal spec data Place { urgency: Int, is_held: Bool = false, turn: Int = 0 }
@@ -28,8 +28,8 @@ internal spec data Observer {
   running: Run? = none,
   requests: Int = 0,
   turns: Int = 0,
-  // For each run that hasn't been reported over.
-  plans: SpecMap<Run, Plan> = SpecMap<Run, Plan>(),
+  // For each run that hasn't been announced as over.
+  bookmarks: SpecMap<Run, Bookmark> = SpecMap<Run, Bookmark>(),
   // For each of those that hasn't been canceled.
   places: SpecMap<Run, Place> = SpecMap<Run, Place>(),
   // The others, in the order that they were canceled.
@@ -48,7 +48,7 @@ internal spec fn Observer.after_request(
   Observer {
     ..@after_move(run, Place { urgency }),
     requests: @requests + 1,
-    plans: @plans.with_entry(run, Plan { scopes }),
+    bookmarks: @bookmarks.with_entry(run, Bookmark { scopes }),
   }
 }
 
@@ -85,18 +85,18 @@ internal spec fn Observer.after(self, next: Event?) -> Observer {
     :finished(run) => Observer {
       ..told,
       running: none,
-      plans: @plans.without(run),
+      bookmarks: @bookmarks.without(run),
       places: @places.without(run),
     }
     :canceled(run) => Observer {
       ..told,
       running: if @running == run { none } else { @running },
-      plans: @plans.without(run),
+      bookmarks: @bookmarks.without(run),
       canceled: @canceled[min(1, @canceled.size)..],
     }
     :suspended(run) => {
-      saved = Plan { scopes: @open, suspended_with: @settings }
-      Observer { ..told, running: none, plans: @plans.with_entry(run, saved) }
+      saved = Bookmark { scopes: @open, suspended_with: @settings }
+      Observer { ..told, running: none, bookmarks: @bookmarks.with_entry(run, saved) }
     }
   }
 }
@@ -114,7 +114,7 @@ internal spec fn Observer.allows_of_runs(self, next: Event?) -> Bool {
   @leaves_shared_scopes_alone(next)
     and @resumes_as_it_was(next)
     and @goes_by_urgency(next)
-    and @reports_cancellations(next)
+    and @announces_cancellations(next)
 }
 
 // A scope is only entered while it's closed, and only exited by closing its last use. The innermost
@@ -153,11 +153,11 @@ spec fn Observer.leaves_shared_scopes_alone(self, next: Event?) -> Bool {
   if @running is not none { return true }
   places = @candidates()
   match next {
-    some(:exited(_) | :unnested(_)) => every run, plan in @plans {
-      if is_first(run, places) { not @open.is_prefix_of(plan.scopes) }
+    some(:exited(_) | :unnested(_)) => every run, bookmark in @bookmarks {
+      if is_first(run, places) { not @open.is_prefix_of(bookmark.scopes) }
     }
-    some(:entered(scope) | :nested(scope)) => any run, plan in @plans {
-      is_first(run, places) and (@open + [scope]).is_prefix_of(plan.scopes)
+    some(:entered(scope) | :nested(scope)) => any run, bookmark in @bookmarks {
+      is_first(run, places) and (@open + [scope]).is_prefix_of(bookmark.scopes)
     }
     else => true
   }
@@ -166,12 +166,12 @@ spec fn Observer.leaves_shared_scopes_alone(self, next: Event?) -> Bool {
 // A run starts in its scopes, and resumes with the scopes and settings that it was suspended with.
 spec fn Observer.resumes_as_it_was(self, next: Event?) -> Bool {
   some(:started(run) | :resumed(run)) = next else return true
-  plan = @plans.get(run) else return false
-  @open == plan.scopes
+  bookmark = @bookmarks.get(run) else return false
+  @open == bookmark.scopes
     and if next is some(:resumed(_)) {
-      plan.suspended_with == @settings
+      bookmark.suspended_with == @settings
     } else {
-      plan.suspended_with is none
+      bookmark.suspended_with is none
     }
 }
 
@@ -187,8 +187,9 @@ spec fn Observer.goes_by_urgency(self, next: Event?) -> Bool {
   }
 }
 
-// Cancellations are reported in order. Only an entry or exit that has sent a command can delay one.
-spec fn Observer.reports_cancellations(self, next: Event?) -> Bool {
+// Cancellations are announced in order. Only an entry or exit that has sent a command can delay
+// one.
+spec fn Observer.announces_cancellations(self, next: Event?) -> Bool {
   match next {
     some(:canceled(run)) => @canceled.first() == run
     some(:command(_) | :entered(_) | :exited(_) | :nested(_) | :unnested(_)) =>

@@ -11,7 +11,7 @@ import ./observer { Control, Observer }
 import ./scope_tree { next_id }
 import ./script { MissionId, Refusal, ScopeId, Script }
 
-pub type Call =
+pub type Operation =
   | request(MissionId, Int, Point)
   | control(Control, Run)
   | shift(Run, Point)
@@ -31,16 +31,16 @@ fn use_control(edit machine: Machine, control: Control, run: Run) fails Refusal 
 
 // For any script, and any requests, controls and reports at any times, every event keeps the rules
 // in observer.stet.
-pub fn every_flight_keeps_the_rules(script: Script, calls: [Call]) -> ProofOnly<Bool> {
+pub fn every_flight_keeps_the_rules(script: Script, operations: [Operation]) -> ProofOnly<Bool> {
   claim result
 
   var machine = Machine.new(script)
   spec var observer = Observer { settings: script.defaults }
   spec var is_allowed = true
-  for call in calls {
+  for operation in operations {
     invariant is_allowed and machine.flies(script) and machine.agrees_with(observer)
 
-    match call {
+    match operation {
       :request(mission, urgency, origin) => {
         _run = machine.request(mission, urgency, origin) catch _ { continue }
         spec is_allowed = is_allowed and _run.number == observer.requests
@@ -72,7 +72,7 @@ pub fn every_flight_keeps_the_rules(script: Script, calls: [Call]) -> ProofOnly<
 // drone in the air or on the ground, and its camera on or off, just as when it was last suspended.
 pub fn every_mission_resumes_as_it_was(
   script: Script,
-  calls: [Call],
+  operations: [Operation],
   take drone: Drone,
 ) -> ProofOnly<Bool> {
   claim result
@@ -82,12 +82,12 @@ pub fn every_mission_resumes_as_it_was(
   spec var is_as_it_was = true
   spec var observer = Observer { settings: script.defaults }
   spec start = (drone.is_flying, drone.is_camera_on)
-  for call in calls {
+  for operation in operations {
     invariant is_as_it_was and machine.flies(script) and machine.agrees_with(observer)
     invariant follows(observer, script, start, (drone.is_flying, drone.is_camera_on))
     invariant remembers(observer, script, start, suspended_with)
 
-    match call {
+    match operation {
       :request(mission, urgency, origin) => {
         _run = machine.request(mission, urgency, origin) catch _ { continue }
         spec observer = observer.after_request(_run, urgency, machine.first_scopes(mission))
@@ -131,20 +131,20 @@ pub fn every_mission_resumes_as_it_was(
   proof_only(is_as_it_was)
 }
 
-// Whenever there's no next event, each accepted run is still held, or has been reported over
-// exactly once. No other run is ever reported.
-pub fn every_run_ends_once(script: Script, calls: [Call]) -> ProofOnly<Bool> {
+// Whenever there's no next event, each accepted run is still held, or has been announced as over
+// exactly once. No other run ever is.
+pub fn every_run_ends_once(script: Script, operations: [Operation]) -> ProofOnly<Bool> {
   claim result
 
   var machine = Machine.new(script)
   spec var log = RunLog {}
   spec var is_settled = true
   spec var observer = Observer { settings: script.defaults }
-  for call in calls {
+  for operation in operations {
     invariant is_settled and machine.flies(script) and machine.agrees_with(observer)
     invariant log.agrees_with(observer)
 
-    match call {
+    match operation {
       :request(mission, urgency, origin) => {
         _run = machine.request(mission, urgency, origin) catch _ { continue }
         spec log = log.after_request(_run)
@@ -175,7 +175,7 @@ pub fn every_run_ends_once(script: Script, calls: [Call]) -> ProofOnly<Bool> {
 spec data RunLog {
   accepted: List<Run> = [],
   is_held: SpecMap<Run, Bool> = SpecMap<Run, Bool>(),
-  reported: List<Run> = [],
+  ended: List<Run> = [],
 }
 
 spec fn RunLog.after_request(self, run: Run) -> RunLog {
@@ -189,29 +189,29 @@ spec fn RunLog.after_control(self, control: Control, run: Run) -> RunLog {
 
 spec fn RunLog.after(self, event: Event?) -> RunLog {
   some(:finished(run) | :canceled(run)) = event else return self
-  RunLog { ..self, reported: @reported + [run] }
+  RunLog { ..self, ended: @ended + [run] }
 }
 
 spec fn RunLog.is_settled(self) -> Bool {
   every run: Run {
-    @reported.count_of(run) == Int(@accepted.has(run))
-      or (@reported.count_of(run) == 0 and @is_held.get(run) == true)
+    @ended.count_of(run) == Int(@accepted.has(run))
+      or (@ended.count_of(run) == 0 and @is_held.get(run) == true)
   }
 }
 
 // Each action of a run's own steps is measured from the origin of its request, plus the sum of the
 // shifts accepted for it so far.
-pub fn every_point_moves_by_its_shifts(script: Script, calls: [Call]) -> ProofOnly<Bool> {
+pub fn every_point_moves_by_its_shifts(script: Script, operations: [Operation]) -> ProofOnly<Bool> {
   claim result
 
   var machine = Machine.new(script)
   spec var totals = SpecMap<Run, Total>()
   spec var is_in_place = true
   spec var observer = Observer { settings: script.defaults }
-  for call in calls {
+  for operation in operations {
     invariant is_in_place and machine.agrees_with(observer) and has_origins(machine, totals)
 
-    match call {
+    match operation {
       :request(mission, urgency, origin) => {
         _run = machine.request(mission, urgency, origin) catch _ { continue }
         spec totals = totals.with_entry(_run, Total {}.plus(origin))
@@ -229,7 +229,7 @@ pub fn every_point_moves_by_its_shifts(script: Script, calls: [Call]) -> ProofOn
       :next => {
         _event = machine.next()
         spec is_in_place = is_in_place
-          and if _event is some(:command(:act(action))) and not machine.is_in_routine() {
+          and if _event is some(:command(:act(action))) and not machine.is_crossing() {
             observer.running is some(run)
               and totals.get(run) is some(total)
               and machine.has_just_sent(run, action, total.east, total.north)
@@ -253,18 +253,21 @@ spec fn Total.plus(self, point: Point) -> Total {
 // A report is accepted just when the latest event is an unreported action of a run's own steps, and
 // that run hasn't been canceled. The run then doesn't finish before its next action, which is the
 // same one, moved by the shifts since, and in the same scopes and settings.
-pub fn every_reported_action_comes_back(script: Script, calls: [Call]) -> ProofOnly<Bool> {
+pub fn every_reported_action_comes_back(
+  script: Script,
+  operations: [Operation],
+) -> ProofOnly<Bool> {
   claim result
 
   var machine = Machine.new(script)
   spec var log = ActionLog {}
   spec var is_right = true
   spec var observer = Observer { settings: script.defaults }
-  for call in calls {
+  for operation in operations {
     invariant is_right and machine.flies(script) and machine.agrees_with(observer)
     invariant log.describes(machine, script)
 
-    match call {
+    match operation {
       :request(mission, urgency, origin) => {
         _run = machine.request(mission, urgency, origin) catch _ { continue }
         spec observer = observer.after_request(_run, urgency, machine.first_scopes(mission))
@@ -294,8 +297,8 @@ pub fn every_reported_action_comes_back(script: Script, calls: [Call]) -> ProofO
         _event = machine.next()
         proof own_action_is_pending(machine, _event, observer, script)
         proof attempts_follow_event(log, earlier, machine, _event, observer, script)
-        spec is_right = is_right and log.allows(_event, machine.is_in_routine(), observer)
-        spec log = log.after(_event, machine.is_in_routine(), observer)
+        spec is_right = is_right and log.allows(_event, machine.is_crossing(), observer)
+        spec log = log.after(_event, machine.is_crossing(), observer)
         spec observer = observer.after(_event)
       }
     }
@@ -330,10 +333,10 @@ spec fn ActionLog.reported(self) -> SpecMap<Run, Attempt> {
   if @acting is some(run) { @attempts.without(run) } else { @attempts }
 }
 
-spec fn ActionLog.after(self, event: Event?, is_in_routine: Bool, observer: Observer) -> ActionLog {
+spec fn ActionLog.after(self, event: Event?, is_crossing: Bool, observer: Observer) -> ActionLog {
   match (event, observer.running) {
     (some(:canceled(run)), _) => ActionLog { attempts: @reported().without(run) }
-    (some(:command(:act(action))), some(run)) if not is_in_routine => {
+    (some(:command(:act(action))), some(run)) if not is_crossing => {
       attempt = Attempt { action, scopes: observer.open, settings: observer.settings }
       ActionLog { attempts: @reported().with_entry(run, attempt), acting: run }
     }
@@ -341,9 +344,9 @@ spec fn ActionLog.after(self, event: Event?, is_in_routine: Bool, observer: Obse
   }
 }
 
-spec fn ActionLog.allows(self, event: Event?, is_in_routine: Bool, observer: Observer) -> Bool {
+spec fn ActionLog.allows(self, event: Event?, is_crossing: Bool, observer: Observer) -> Bool {
   if event is some(:finished(run)) { return not @reported().has(run) }
-  if is_in_routine { return true }
+  if is_crossing { return true }
   some(:command(:act(action))) = event else return true
   run = observer.running else return false
   first = @reported().get(run) else return true

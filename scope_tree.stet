@@ -46,6 +46,7 @@ internal spec fn ScopeTree.is_child(self, child: NodeId, parent: NodeId) -> Bool
   @has(child) and child != root and @nodes[child].parent == parent
 }
 
+// Whether the scopes that are open at `inner` begin with all of those at `outer`.
 internal spec fn ScopeTree.is_inside(self, inner: NodeId, outer: NodeId) -> Bool {
   @has(inner) and @has(outer) and @path(outer).is_prefix_of(@path(inner))
 }
@@ -118,9 +119,9 @@ internal fn ScopeTree.shared_ancestor(
 ) -> NodeId {
   require Int(from) < @nodes.size, Int(to) < @nodes.size
 
-  claim @is_within(from, result) and @is_within(to, result)
+  claim @climbs_to(from, result) and @climbs_to(to, result)
   claim every shared: NodeId {
-    if @is_within(from, shared) and @is_within(to, shared) { @is_within(result, shared) }
+    if @climbs_to(from, shared) and @climbs_to(to, shared) { @climbs_to(result, shared) }
   }
 
   claim @is_climb(to, descent, result)
@@ -131,8 +132,8 @@ internal fn ScopeTree.shared_ancestor(
   spec var visits = 0
   while leaving != entering {
     invariant every shared: NodeId {
-      if @is_within(from, shared) and @is_within(to, shared) {
-        @is_within(leaving, shared) and @is_within(entering, shared)
+      if @climbs_to(from, shared) and @climbs_to(to, shared) {
+        @climbs_to(leaving, shared) and @climbs_to(entering, shared)
       }
     }
 
@@ -140,8 +141,8 @@ internal fn ScopeTree.shared_ancestor(
     invariant visits == @levels_below(leaving, from) + @levels_below(entering, to)
     decreases Int(leaving) + Int(entering)
 
-    proof within_parent(self, from, leaving)
-    proof within_parent(self, to, entering)
+    proof climbs_on_to_parent(self, from, leaving)
+    proof climbs_on_to_parent(self, to, entering)
     spec visits += 1
     if leaving.depth > entering.depth {
       leaving = leaving.parent
@@ -157,14 +158,15 @@ internal fn ScopeTree.shared_ancestor(
   leaving
 }
 
-// Whether `outer` is `inner` or one of its ancestors.
-internal spec fn ScopeTree.is_within(self, inner: NodeId, outer: NodeId) -> Bool {
+// Whether following parents from `inner`, if need be, arrives at `outer`. That's how the search
+// sees the tree, and `ancestors_are_prefixes` shows that it's the same as `is_inside`.
+internal spec fn ScopeTree.climbs_to(self, inner: NodeId, outer: NodeId) -> Bool {
   claim if result { Int(outer) <= Int(inner) < @nodes.size }
   claim if result and inner != outer { @nodes[outer].depth < @nodes[inner].depth }
   decreases Int(inner)
 
   if Int(inner) >= @nodes.size { return false }
-  inner == outer or (inner != root and @is_within(@nodes[inner].parent, outer))
+  inner == outer or (inner != root and @climbs_to(@nodes[inner].parent, outer))
 }
 
 // Whether following parents from `start` passes through exactly `path`, and then arrives at `end`.

@@ -51,7 +51,7 @@ internal type Instruction =
   | call(Call)
   | end
 
-internal data Call { address: u32, times: u32 = 1, shift: Point = Point {} }
+internal data Call { address: u32, times: u32 = 1, stride: Point = Point {} }
 
 // No point that the routine visits is further than `reach` from its origin, along either axis.
 internal data Routine { address: u32, reach: Reach }
@@ -94,7 +94,7 @@ internal spec fn Script.is_safe(self, instruction: Instruction, reach: Int) -> B
     :act(action) => action.extent() <= reach and action.is_neutral()
     :open(scope) => Int(scope) < @scopes.size
     :call(call) => call.address < @reaches.size
-      and @reaches[call.address] + call.shift.extent() * max(call.times - 1, 0) <= reach
+      and @reaches[call.address] + call.stride.extent() * max(call.times - 1, 0) <= reach
     :end => true
   }
 }
@@ -114,7 +114,8 @@ spec fn Script.extent_of(self, step: Step) -> Int {
   match step {
     :act(action) => action.extent()
     :call(routine) | :inside(_, routine) => @routines[routine].reach
-    :repeat(times, shift, routine) => @routines[routine].reach + shift.extent() * max(times - 1, 0)
+    :repeat(times, stride, routine) =>
+      @routines[routine].reach + stride.extent() * max(times - 1, 0)
   }
 }
 
@@ -236,7 +237,7 @@ fn Script.compile_step(edit self, step: Step) -> Instruction {
   match step {
     :act(action) => :act(action)
     :call(routine) => :call(Call { address: routine.address })
-    :repeat(times, shift, routine) => :call(Call { address: routine.address, times, shift })
+    :repeat(times, stride, routine) => :call(Call { address: routine.address, times, stride })
     :inside(scopes, routine) => {
       var wrapper = scopes.map(scope => Instruction.open(scope))
       call = Instruction.call(Call { address: routine.address })
@@ -274,7 +275,7 @@ fn Script.checked_reach(self, step: Step) -> Reach fails Refusal {
     :act(:swap_battery) => 0
     :act(:take_off | :land | :start_camera | :stop_camera) => fail :needs_scope
     :call(routine) => @reach_of(routine)
-    :repeat(times, shift, routine) => extended_reach(@reach_of(routine), shift, max(times, 1) - 1)
+    :repeat(times, stride, routine) => extended_reach(@reach_of(routine), stride, max(times, 1) - 1)
     :inside(scopes, routine) => {
       if scopes.any(scope => Int(scope) >= @scopes.size) { fail :unknown_id }
       @reach_of(routine)
@@ -286,11 +287,11 @@ fn Script.reach_of(self, routine: RoutineId) -> Reach fails Refusal {
   @routines.get(Int(routine))?.reach else fail :unknown_id
 }
 
-// The reach of a routine whose origin is moved by `shift`, `count` times.
-internal fn extended_reach(reach: Reach, shift: Point, count: u32) -> Reach fails Refusal {
-  spec total = reach + shift.extent() * count
+// The reach of a routine whose origin is moved by `offset`, `count` times.
+internal fn extended_reach(reach: Reach, offset: Point, count: u32) -> Reach fails Refusal {
+  spec total = reach + offset.extent() * count
   claim if total <= max_reach { succeeds and result == total } else { fails :too_far }
 
-  stride = max(Int(shift.east).abs(), Int(shift.north).abs())
-  Reach.of(reach + stride * count) else fail :too_far
+  distance = max(Int(offset.east).abs(), Int(offset.north).abs())
+  Reach.of(reach + distance * count) else fail :too_far
 }

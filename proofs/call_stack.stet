@@ -33,8 +33,8 @@ internal spec fn CallStack.has_just_sent(
   north: Int,
   script: Script,
 ) -> Bool {
-  script.code.get(Int(@top.address) - 1) is some(:act(planned))
-    and action.is_moved_from(planned, @top.offset.east + east, @top.offset.north + north)
+  script.code.get(Int(@top.address) - 1) is some(:act(scripted))
+    and action.is_moved_from(scripted, @top.offset.east + east, @top.offset.north + north)
 }
 
 // Whether the instruction before the next is an action, which can be run again.
@@ -47,7 +47,7 @@ internal spec fn CallStack.is_before_action(self, script: Script) -> Bool {
 }
 
 // An action as the script has it, how far it's to be moved, and the scopes that it's in.
-internal spec data ActionStep { planned: Action, east: Int, north: Int, scopes: List<ScopeId> }
+internal spec data ActionStep { scripted: Action, east: Int, north: Int, scopes: List<ScopeId> }
 
 internal spec fn ActionStep.moved_by(self, offset: Point) -> ActionStep {
   ActionStep { ..self, east: @east + offset.east, north: @north + offset.north }
@@ -61,9 +61,9 @@ internal spec fn CallStack.action_step(
   script: Script,
   tree: ScopeTree,
 ) -> ActionStep? {
-  some(:act(planned)) = script.code.get(Int(@top.address) - back) else return none
+  some(:act(scripted)) = script.code.get(Int(@top.address) - back) else return none
   ActionStep {
-    planned,
+    scripted,
     east: Int(origin.east) + @top.offset.east,
     north: Int(origin.north) + @top.offset.north,
     scopes: tree.path(@top.node),

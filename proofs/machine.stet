@@ -44,7 +44,7 @@ internal spec fn Machine.agrees_with(self, observer: Observer) -> Bool {
 // The part of that which also holds when an entry or exit has begun, and has sent nothing yet.
 spec fn Machine.has_told(self, observer: Observer) -> Bool {
   @winder.has_told(observer, @script, @tree)
-    and @has_jobs_for(observer.plans)
+    and @has_jobs_for(observer.bookmarks)
     and @queue.agrees_with(observer.places)
     and observer.canceled == @canceled.items()
     and observer.requests == @requests
@@ -57,17 +57,17 @@ spec fn Machine.has_told(self, observer: Observer) -> Bool {
     }
 }
 
-spec fn Machine.has_jobs_for(self, plans: SpecMap<Run, Plan>) -> Bool {
-  every run, job in @waiting { plans.get(run) == @plan_of(job) }
-    and if @current is some(job) { @is_running or plans.get(job.run) == @plan_of(job) }
+spec fn Machine.has_jobs_for(self, bookmarks: SpecMap<Run, Bookmark>) -> Bool {
+  every run, job in @waiting { bookmarks.get(run) == @bookmark_of(job) }
+    and if @current is some(job) { @is_running or bookmarks.get(job.run) == @bookmark_of(job) }
 }
 
 spec fn Machine.has_job_for(self, run: Run) -> Bool { @current?.run == run or @waiting.has(run) }
 
-spec fn Machine.plan_of(self, job: Job) -> Plan {
-  plan = Plan { scopes: @tree.path(job.destination()) }
-  if job.suspended_in is none { return plan }
-  Plan { ..plan, suspended_with: @script.settings_in(plan.scopes) }
+spec fn Machine.bookmark_of(self, job: Job) -> Bookmark {
+  bookmark = Bookmark { scopes: @tree.path(job.destination()) }
+  if job.suspended_in is none { return bookmark }
+  Bookmark { ..bookmark, suspended_with: @script.settings_in(bookmark.scopes) }
 }
 
 // Whether no entry, exit or news of a cancellation has to come first.
@@ -123,7 +123,7 @@ spec fn Machine.keeps_origins(self, earlier: Machine) -> Bool {
 }
 
 // An action that has just been sent is the running run's own, unless it's part of an entry or exit.
-internal spec fn Machine.is_in_routine(self) -> Bool { @winder.is_crossing() }
+internal spec fn Machine.is_crossing(self) -> Bool { @winder.is_crossing() }
 
 // Whether `action` is the step that `run` has just taken, from an origin at `east` and `north`.
 internal spec fn Machine.has_just_sent(
@@ -138,7 +138,7 @@ internal spec fn Machine.has_just_sent(
 
 internal spec fn Machine.acts_from_origin(self, event: Event?) -> Bool {
   some(:command(:act(action))) = event else return true
-  @is_in_routine()
+  @is_crossing()
     or (@is_running
       and @current is some(job)
       and job.stack.has_just_sent(action, job.origin.east, job.origin.north, @script))
@@ -197,12 +197,11 @@ internal spec fn Machine.pending_step(self, run: Run) -> ActionStep? {
 // Whether each run whose next instruction was an action has it pending still, unless the event is
 // that it's canceled.
 internal spec fn Machine.keeps_next_actions(self, earlier: Machine, event: Event?) -> Bool {
-  @has_just_acted == (event is some(:command(:act(_))) and not @is_in_routine())
-    and every run: Run {
-      if earlier.acting_run() != run and earlier.pending_step(run) is some(step) {
-        event == :canceled(run) or (@pending_step(run) == step and event != :finished(run))
-      }
+  @has_just_acted == (event is some(:command(:act(_))) and not @is_crossing()) and every run: Run {
+    if earlier.acting_run() != run and earlier.pending_step(run) is some(step) {
+      event == :canceled(run) or (@pending_step(run) == step and event != :finished(run))
     }
+  }
 }
 
 internal spec fn Machine.moves_pending_step(
@@ -226,12 +225,12 @@ internal spec fn Machine.has_sent_pending_step(
   observer: Observer,
   script: Script,
 ) -> Bool {
-  if @is_in_routine() { return @acting_run() is none }
+  if @is_crossing() { return @acting_run() is none }
   some(:command(:act(action))) = event else return @acting_run() is none
   observer.running is some(run)
     and @acting_run() == run
     and @pending_step(run) is some(step)
-    and action.is_moved_from(step.planned, step.east, step.north)
+    and action.is_moved_from(step.scripted, step.east, step.north)
     and observer.open == step.scopes
     and observer.settings == script.settings_in(step.scopes)
 }
@@ -254,7 +253,6 @@ internal proof fn own_action_is_pending(
 ) {
   require machine.flies(script), machine.agrees_with(observer.after(event))
   require machine.acts_from_origin(event)
-  require machine.has_just_acted
-    == (event is some(:command(:act(_))) and not machine.is_in_routine())
+  require machine.has_just_acted == (event is some(:command(:act(_))) and not machine.is_crossing())
   claim machine.has_sent_pending_step(event, observer, script)
 }

@@ -49,12 +49,13 @@ spec fn remembers(
   start: State,
   states: SpecMap<Run, State>,
 ) -> Bool {
-  every run, plan in observer.plans {
-    plan.suspended_with is none
+  every run, bookmark in observer.bookmarks {
+    bookmark.suspended_with is none
       or (states.get(run) is some(state)
-        and Toggle.flight.level_between(start, state) == Toggle.flight.level_in(plan.scopes, script)
+        and Toggle.flight.level_between(start, state)
+          == Toggle.flight.level_in(bookmark.scopes, script)
         and Toggle.camera.level_between(start, state)
-          == Toggle.camera.level_in(plan.scopes, script))
+          == Toggle.camera.level_in(bookmark.scopes, script))
   }
 }
 
@@ -71,13 +72,12 @@ proof fn only_actions_change_the_level(
     == toggle.level_seen_by(observer, script) + change
 }
 
-// Each accepted run has a place, or is waiting for the news that it's canceled, or has been
-// reported.
+// Each accepted run has a place, or is waiting for the news that it's canceled, or has ended.
 spec fn RunLog.agrees_with(self, observer: Observer) -> Bool {
   every run in @accepted { run.number < observer.requests }
     and every run, place in observer.places { not place.is_held or @is_held.get(run) == true }
     and every run: Run {
-      Int(observer.places.has(run)) + observer.canceled.count_of(run) + @reported.count_of(run)
+      Int(observer.places.has(run)) + observer.canceled.count_of(run) + @ended.count_of(run)
         == Int(@accepted.has(run))
     }
 }
@@ -106,7 +106,7 @@ spec fn ActionLog.describes(self, machine: Machine, script: Script) -> Bool {
 }
 
 spec fn Attempt.is_of(self, step: ActionStep, script: Script) -> Bool {
-  @action.is_moved_from(step.planned, step.east - @shifts.east, step.north - @shifts.north)
+  @action.is_moved_from(step.scripted, step.east - @shifts.east, step.north - @shifts.north)
     and @scopes == step.scopes
     and @settings == script.settings_in(@scopes)
 }
@@ -134,6 +134,6 @@ proof fn attempts_follow_event(
   require log.describes(earlier, script), now.keeps_next_actions(earlier, event)
   require now.has_sent_pending_step(event, observer, script)
 
-  claim log.allows(event, now.is_in_routine(), observer)
-  claim log.after(event, now.is_in_routine(), observer).describes(now, script)
+  claim log.allows(event, now.is_crossing(), observer)
+  claim log.after(event, now.is_crossing(), observer).describes(now, script)
 }

@@ -2,12 +2,12 @@
 
 part of scope_tree
 
-proof fn within_parent(tree: ScopeTree, inner: NodeId, outer: NodeId) {
-  require tree.is_within(inner, outer)
-  claim outer == root or tree.is_within(inner, tree.nodes[outer].parent)
+proof fn climbs_on_to_parent(tree: ScopeTree, inner: NodeId, outer: NodeId) {
+  require tree.climbs_to(inner, outer)
+  claim outer == root or tree.climbs_to(inner, tree.nodes[outer].parent)
   decreases Int(inner)
 
-  if inner != outer { within_parent(tree, tree.nodes[inner].parent, outer) }
+  if inner != outer { climbs_on_to_parent(tree, tree.nodes[inner].parent, outer) }
 }
 
 // There's one node for each nesting, which is what lets two missions share their scopes.
@@ -23,7 +23,7 @@ internal proof fn one_node_for_each_path(tree: ScopeTree, a: NodeId, b: NodeId) 
 
 internal proof fn ancestors_are_prefixes(tree: ScopeTree, inner: NodeId, outer: NodeId) {
   require tree.has(inner), tree.has(outer)
-  claim tree.is_within(inner, outer) == tree.path(outer).is_prefix_of(tree.path(inner))
+  claim tree.climbs_to(inner, outer) == tree.path(outer).is_prefix_of(tree.path(inner))
   decreases Int(inner)
 
   if tree.path(inner) == tree.path(outer) {
@@ -60,11 +60,11 @@ proof fn route_through_ancestor(
   ancestor: NodeId,
   descent: [NodeId],
 ) {
-  require tree.is_within(from, ancestor), tree.is_within(to, ancestor)
+  require tree.climbs_to(from, ancestor), tree.climbs_to(to, ancestor)
   require tree.is_climb(to, descent, ancestor)
   require every shared: NodeId {
-    if tree.is_within(from, shared) and tree.is_within(to, shared) {
-      tree.is_within(ancestor, shared)
+    if tree.climbs_to(from, shared) and tree.climbs_to(to, shared) {
+      tree.climbs_to(ancestor, shared)
     }
   }
 

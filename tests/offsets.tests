@@ -86,8 +86,8 @@ fn reach(world: World, steps: [Step]) -> Int {
     :act(:fly_to(point) | :photograph(point)) => longer_axis(point)
     :act(_) => 0
     :call(routine) | :inside(_, routine) => reach(world, world.routines[Int(routine)])
-    :repeat(times, shift, routine) =>
-      reach(world, world.routines[Int(routine)]) + longer_axis(shift) * max(Int(times) - 1, 0)
+    :repeat(times, stride, routine) =>
+      reach(world, world.routines[Int(routine)]) + longer_axis(stride) * max(Int(times) - 1, 0)
   })
 
   reaches.max() else 0
