@@ -62,6 +62,60 @@ internal fn CallStack.is_finished(self, script: Script) -> Bool {
   @callers.is_empty() and @inherited == 0 and script.code[@top.address] is :end
 }
 
+// Runs instructions until one is an action, and returns that. It returns none once the mission has
+// finished, or its scopes are no longer those at `here`.
+internal fn CallStack.act_in(
+  edit self,
+  here: NodeId,
+  start: CallStack,
+  origin: Point,
+  script: Script,
+  edit tree: ScopeTree,
+) -> Action? {
+  proved require tree.agrees_with(script), tree.is_inside(here, @top.node)
+  proved require @can_run(start, max_reach - origin.extent(), script, tree)
+
+  claim never panics except [next_id]
+  claim tree.agrees_with(script) and tree.extends(old tree)
+  claim every reach: Int {
+    if (old self).can_run(start, reach, script, old tree) { @can_run(start, reach, script, tree) }
+  }
+
+  claim tree.is_child(@top.node, here) or tree.is_inside(here, @top.node)
+  claim if result is some(action) {
+    @top.node == here
+      and action.is_neutral()
+      and @is_after_action(script)
+      and @has_just_sent(action, origin.east, origin.north, script)
+  } else {
+    @top.node != here or @is_finished(script)
+  }
+
+  claim if old @top.node != here or (old self).is_finished(script) {
+    result is none and self == old self
+  } else if (old self).is_before_action(script) {
+    result is not none and (old self).is_one_before(self)
+  }
+
+  while @top.node == here and not @is_finished(script) {
+    invariant tree.agrees_with(script) and tree.extends(old tree)
+    invariant every reach: Int {
+      if (old self).can_run(start, reach, script, old tree) { @can_run(start, reach, script, tree) }
+    }
+
+    invariant tree.is_child(@top.node, here) or tree.is_inside(here, @top.node)
+    invariant if old @top.node != here
+        or (old self).is_finished(script)
+        or (old self).is_before_action(script) {
+      self == old self
+    }
+
+    if @step(start, origin, script, edit tree) is some(action) { return action }
+  }
+
+  none
+}
+
 // Runs one instruction of an unfinished mission, and returns its action if it has one.
 internal fn CallStack.step(
   edit self,

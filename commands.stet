@@ -53,6 +53,8 @@ internal spec fn Action.is_moved_from(self, scripted: Action, east: Int, north: 
   }
 }
 
+internal fn Point.longer_axis(self) -> Int { max(Int(@east).abs(), Int(@north).abs()) }
+
 internal fn Point.plus(self, other: Point) -> Point {
   Point { east: @east + other.east, north: @north + other.north }
 }

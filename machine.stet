@@ -5,11 +5,20 @@ part proofs/machine
 import ./call_stack { ActionStep, CallStack, can_start_all, starts_of }
 import ./commands { Action, Command, Point, Settings }
 import ./events { Event, Progress, Run, RunStatus }
-import ./observer { Control, Observer, Bookmark, is_choice, is_first }
+import ./observer { Bookmark, Control, Observer, is_choice, is_first }
 import ./run_queue { RunQueue, Standing }
-import ./scope_tree { NodeId, ScopeTree, next_id, one_deeper_is_child, parent_is_inside, root }
-import ./script { MissionId, Reach, Refusal, ScopeId, Script, extended_reach, max_reach }
+import ./scope_tree { NodeId, ScopeTree, next_id, one_deeper_is_child, root }
+import ./script { MissionId, Refusal, Routine, ScopeId, Script, max_reach }
 import ./winder { Winder }
+
+// Only the machine's current job can be at the first two stages.
+type Stage =
+  | running
+  // It's running, and the latest event is an action of its own steps that can still be reported.
+  | just_acted
+  | unstarted
+  // The node is deeper than the job's stack if it was partway through closing several scopes.
+  | suspended(NodeId)
 
 // A run that hasn't been announced as over.
 type Job {
@@ -17,22 +26,53 @@ type Job {
   // That of the request, plus every shift since.
   origin: Point,
   stack: CallStack,
-  // It's deeper than `stack.top.node` if the mission was partway through closing several scopes.
-  suspended_in: NodeId? = none,
+  stage: Stage = :unstarted,
 }
 
-// That of a job that isn't running.
-fn Job.progress(self) -> Progress {
-  if @suspended_in is none { :unstarted } else { :suspended }
+fn Job.is_running(self) -> Bool { @stage is :running | :just_acted }
+
+// Where a job that isn't running will start or resume.
+fn Job.next_node(self) -> NodeId {
+  if @stage is :suspended(node) { node } else { @stack.top.node }
 }
 
-// `reach` is that of the job's mission.
-fn Job.shift(edit self, offset: Point, reach: Reach) fails Refusal {
+fn Job.suspend(edit self, here: NodeId) -> Event {
+  @stage = :suspended(here)
+  :suspended(@run)
+}
+
+// `routine` is that of the job's mission.
+fn Job.shift(edit self, offset: Point, routine: Routine) fails Refusal {
   origin = @origin.checked_plus(offset) else fail :too_far
-  _ = extended_reach(reach, origin, 1)
+  if not routine.fits_at(origin) { fail :too_far }
   @origin = origin
 }
 
+table progress_at(stage: Stage) -> Progress {
+  :unstarted              => :unstarted
+  :suspended(_)           => :suspended
+  :running or :just_acted => :running
+}
+
+// What's left of a switch: exit this many scopes, and then enter these, from the last.
+type Route { exits: u32 = 0, entries: List<NodeId> = [] }
+
+fn Route.plan(edit self, from: NodeId, to: NodeId, tree: ScopeTree) {
+  ancestor = tree.shared_ancestor(from, to, edit @entries)
+  @exits = tree.node(from).depth - tree.node(ancestor).depth
+}
+
+// This needs no search, since a switch to another job usually replaces it at once.
+fn Route.plan_to_exit_all(edit self, from: NodeId, tree: ScopeTree) {
+  @exits = tree.node(from).depth
+  @entries.clear()
+}
+
+// `current` says what the machine is doing:
+// - If that job is running, the machine is taking its steps, and `route` is empty.
+// - If it isn't, the machine is following `route` to the scopes that it starts or resumes in.
+// - If there's none, the machine is following `route` out of every scope, and is then idle.
+// In each case, `winder` may be partway through an entry or exit, which is always finished first.
 pub type Machine {
   script: Script,
   tree: ScopeTree,
@@ -42,23 +82,20 @@ pub type Machine {
   queue: RunQueue = RunQueue.new(),
   // These have left the queue, and keep their jobs until they're announced.
   canceled: Deque<Run> = Deque(),
-  // The job that's running, or else the one that the drone is being switched to.
   current: Job? = none,
+  route: Route = Route {},
+  // All the other jobs.
   waiting: Map<Run, Job> = Map(),
-  is_running: Bool = false,
-  // The latest event is an action of the running job's own steps, and hasn't been reported as not
-  // done.
-  has_just_acted: Bool = false,
-  // What's left of the switch: exit this many scopes, and then enter these, from the last.
-  exits_left: u32 = 0,
-  entries_left: List<NodeId> = [],
 }
   claim @tree.agrees_with(@script) and @winder.agrees_with(@script, @tree)
   claim @starts.items.size == @script.missions.size and can_start_all(@starts.items, @script, @tree)
-  claim if @is_running { @is_in_mission() } else { @is_in_switch() }
-  claim if @has_just_acted { @can_take_back_action() }
+  claim if @is_running() { @is_in_mission() } else { @is_in_switch() }
+  claim if @acting_run() is not none { @can_take_back_action() }
   claim every run, job in @waiting {
-    job.run == run and @can_run(job) and @tree.is_inside(job.destination(), job.stack.top.node)
+    job.run == run
+      and not job.is_running()
+      and @can_run(job)
+      and @tree.is_inside(job.destination(), job.stack.top.node)
   }
   claim if @current is some(job) { @can_run(job) and not @waiting.has(job.run) }
   claim every run, _ in @queue.standings { @has_job_for(run) }
@@ -113,7 +150,7 @@ pub fn Machine.request(
   }
 
   definition = @script.missions.get(Int(mission)) else fail :unknown_id
-  _ = extended_reach(definition.routine.reach, origin, 1)
+  if not definition.routine.fits_at(origin) { fail :too_far }
 
   run = Run { mission, number: @requests }
   @requests += 1
@@ -126,7 +163,7 @@ pub fn Machine.request(
 pub fn Machine.cancel(edit self, run: Run) fails Refusal {
   claim @obeys(old self, :cancel, run, succeeds)
 
-  _ = @standing_of(run)
+  if not @queue.standings.has(run) { fail :unknown_run }
   @queue.remove(run)
   @canceled.push_back(run)
 }
@@ -174,13 +211,9 @@ pub fn Machine.shift(edit self, run: Run, offset: Point) fails Refusal {
     }
   }
 
-  _ = @standing_of(run)
-  reach = @script.missions[run.mission].routine.reach
-  if edit @current is some(job) and job.run == run {
-    job.shift(offset, reach)
-  } else {
-    @waiting[run].shift(offset, reach)
-  }
+  if not @queue.standings.has(run) { fail :unknown_run }
+  routine = @script.missions[run.mission].routine
+  @job(run).shift(offset, routine)
 }
 
 // Says that the latest event, an action of a run's own steps, wasn't done. The run goes on as if it
@@ -200,13 +233,13 @@ pub fn Machine.report_not_done(edit self) fails Refusal {
     }
   }
 
-  if not @has_just_acted { fail :no_action }
-  edit job = @current else panic("a running machine has a job")
+  edit job = @current else fail :no_action
+  if job.stage is not :just_acted { fail :no_action }
   is_canceled = not @queue.standings.has(job.run)
   if is_canceled { fail :no_action }
 
   job.stack.take_back_action()
-  @has_just_acted = false
+  job.stage = :running
 }
 
 // Lists the runs that the controls would accept. Those that aren't held come first, in the order
@@ -214,16 +247,13 @@ pub fn Machine.report_not_done(edit self) fails Refusal {
 pub fn Machine.runs(self) -> List<RunStatus> {
   @queue.in_order().map(run => {
     Standing { urgency, is_held, .. } = @queue.standings[run]
-    RunStatus { run, urgency, is_held, progress: @progress_of(run) }
+    RunStatus { run, urgency, is_held, progress: progress_at(@job(run).stage) }
   })
 }
 
-fn Machine.progress_of(self, run: Run) -> Progress {
-  if @current is some(job) and job.run == run {
-    return if @is_running { :running } else { job.progress() }
-  }
-
-  @waiting[run].progress()
+// The job of a run that hasn't been announced as over.
+fn Machine.job(self, run: Run) -> edit Job {
+  if edit @current is some(job) and job.run == run { job } else { @waiting[run] }
 }
 
 fn Machine.standing_of(self, run: Run) -> Standing fails Refusal {
@@ -249,7 +279,7 @@ pub fn Machine.next(edit self) -> Event? {
   }
 
   // After those, a running mission that has more to do gives way if it's held or outranked.
-  claim if old @is_running and old @current is some(job) and not job.stack.is_finished(@script) {
+  claim if old @current is some(job) and job.is_running() and not job.stack.is_finished(@script) {
     every observer: Observer {
       if (old self).is_free_to_choose() and (old self).agrees_with(observer) {
         is_first(job.run, observer.places) or result == :suspended(job.run)
@@ -257,11 +287,30 @@ pub fn Machine.next(edit self) -> Event? {
     }
   }
 
-  @has_just_acted = false
   if @winder.is_crossing() { return @continue_crossing() }
   if not @canceled.is_empty() { return @announce_cancellation() }
-  if @is_running {
-    return if @should_suspend() { @suspend() } else { @continue_mission() }
+  if edit @current is some(job) and job.is_running() {
+    here = @winder.node
+
+    // A job with nothing left to do finishes instead, or it would be resumed only to exit again.
+    if @queue.first != job.run and not job.stack.is_finished(@script) { return job.suspend(here) }
+
+    start = @starts[job.run.mission]
+    if job.stack.act_in(here, start, job.origin, @script, edit @tree) is some(action) {
+      job.stage = :just_acted
+      proof own_action_keeps_the_rules(old self, self, action)
+      return :command(:act(action))
+    }
+
+    // It has finished, or opened one scope, or returned out of some.
+    job.stage = :running
+    if job.stack.top.node == here { return @finish(job.run) }
+    @winder.begin_toward(job.stack.top.node, @tree)
+    prove every observer: Observer {
+      if (old self).agrees_with(observer) { @has_told(observer) }
+    }
+
+    return @continue_crossing()
   }
 
   if @needs_switch() { @plan_switch() }
@@ -308,26 +357,10 @@ pub fn Machine.describe(self, event: Event) -> Text {
 // Whether a waiting job should become the current one, or the current one is held.
 fn Machine.needs_switch(self) -> Bool { @queue.first != @current?.run }
 
-// A mission with nothing left to do finishes instead, or it would be resumed only to exit again.
-fn Machine.should_suspend(self) -> Bool {
-  @needs_switch() and @current is some(job) and not job.stack.is_finished(@script)
-}
-
-fn Machine.suspend(edit self) -> Event {
-  proved require @is_running, @is_free_to_choose(), @needs_switch(), not @has_just_acted
-
-  claim @keeps_the_rules(old self, result)
-
-  edit job = @current else panic("a running machine has a job")
-  job.suspended_in = @winder.node
-  @is_running = false
-  :suspended(job.run)
-}
-
 // Plans from wherever the drone is now, which may be partway through another switch. If every run
 // is held, the plan is to exit every scope.
 fn Machine.plan_switch(edit self) {
-  proved require not @is_running, @is_free_to_choose(), @needs_switch()
+  proved require not @is_running(), @is_free_to_choose(), @needs_switch()
 
   claim not @needs_switch()
   claim every observer: Observer {
@@ -339,12 +372,11 @@ fn Machine.plan_switch(edit self) {
   var destination = root
   if @queue.first is some(first) {
     job = @waiting.swap_remove(first) else panic("each run in the queue has a job")
-    destination = job.suspended_in else job.stack.top.node
+    destination = job.next_node()
     @current = job
   }
 
-  ancestor = @tree.shared_ancestor(@winder.node, destination, edit @entries_left)
-  @exits_left = @tree.node(@winder.node).depth - @tree.node(ancestor).depth
+  @route.plan(@winder.node, destination, @tree)
 }
 
 fn Machine.continue_crossing(edit self) -> Event? {
@@ -365,20 +397,20 @@ fn Machine.continue_crossing(edit self) -> Event? {
 }
 
 fn Machine.continue_switch(edit self) -> Event? {
-  proved require not @is_running, @is_free_to_choose(), not @needs_switch()
+  proved require not @is_running(), @is_free_to_choose(), not @needs_switch()
 
   claim @keeps_the_rules(old self, result)
 
-  if @exits_left > 0 {
-    @exits_left -= 1
+  if @route.exits > 0 {
+    @route.exits -= 1
     @winder.begin_exit(@tree)
-  } else if @entries_left.pop() is some(node) {
+  } else if @route.entries.pop() is some(node) {
     proof one_deeper_is_child(@tree, node, @winder.node)
     @winder.begin_entry(node)
   } else {
-    job = try @current
-    @is_running = true
-    return if job.suspended_in is none { :started(job.run) } else { :resumed(job.run) }
+    edit job = try @current
+    was = replace(edit job.stage, :running)
+    return if was is :unstarted { :started(job.run) } else { :resumed(job.run) }
   }
 
   prove every observer: Observer {
@@ -388,81 +420,30 @@ fn Machine.continue_switch(edit self) -> Event? {
   @continue_crossing()
 }
 
-fn Machine.continue_mission(edit self) -> Event? {
-  proved require @is_running, @is_free_to_choose(), not @should_suspend(), not @has_just_acted
-
-  claim never panics except [next_id]
-  claim @keeps_the_rules(old self, result)
-  claim @keeps_origins(old self) and @acts_from_origin(result)
-  claim @keeps_next_actions(old self, result)
-
-  edit job = @current else panic("a running machine has a job")
-  while job.stack.top.node == @winder.node {
-    invariant @tree.agrees_with(@script) and can_start_all(@starts.items, @script, @tree)
-    invariant old @current is some(was) and job == Job { ..was, stack: job.stack }
-    invariant old @current is some(was)
-      and if was.stack.is_before_action(@script) { job.stack == was.stack }
-    invariant every _, other in @waiting { @bookmark_of(other) == (old self).bookmark_of(other) }
-    invariant every observer: Observer {
-      if (old self).agrees_with(observer) { @agrees_with(observer) }
-    }
-
-    invariant @can_run(job) and @tree.extends(old @tree) and @winder.agrees_with(@script, @tree)
-    invariant @tree.is_child(job.stack.top.node, @winder.node)
-      or @tree.is_inside(@winder.node, job.stack.top.node)
-    invariant every _, other in @waiting { @can_run(other) }
-    invariant job.stack.is_finished(@script) or not @needs_switch()
-
-    if job.stack.is_finished(@script) { return @finish() }
-    if job.stack.step(@starts[job.run.mission], job.origin, @script, edit @tree) is some(action) {
-      @has_just_acted = true
-      proof own_action_keeps_the_rules(old self, self, action)
-      return :command(:act(action))
-    }
-  }
-
-  prove @tree.has(job.stack.top.node) and @tree.has(@winder.node)
-
-  // The mission has either opened one scope, or returned out of some.
-  if @tree.node(job.stack.top.node).depth > @tree.node(@winder.node).depth {
-    @winder.begin_entry(job.stack.top.node)
-  } else {
-    proof parent_is_inside(@tree, @winder.node, job.stack.top.node)
-    @winder.begin_exit(@tree)
-  }
-
-  prove every observer: Observer {
-    if (old self).agrees_with(observer) { @has_told(observer) }
-  }
-
-  @continue_crossing()
-}
-
-// Plans to exit every scope, which a switch to another job replaces.
-fn Machine.finish(edit self) -> Event {
-  proved require @is_running, @is_free_to_choose(), not @has_just_acted
+fn Machine.finish(edit self, run: Run) -> Event {
+  proved require @is_free_to_choose()
+  proved require @current is some(job) and job.run == run and job.stage is :running
 
   claim @keeps_the_rules(old self, result)
 
-  job = @current.take() else panic("a running machine has a job")
-  @queue.remove(job.run)
-  @is_running = false
-  @exits_left = @tree.node(@winder.node).depth
-  :finished(job.run)
+  @queue.remove(run)
+  @current = none
+  @route.plan_to_exit_all(@winder.node, @tree)
+  :finished(run)
 }
 
-// If the run was the current one, this plans to exit every scope, as `finish` does.
 fn Machine.announce_cancellation(edit self) -> Event {
-  proved require not @winder.is_crossing(), not @canceled.is_empty(), not @has_just_acted
+  proved require not @winder.is_crossing(), not @canceled.is_empty()
 
   claim @keeps_the_rules(old self, result)
+
+  // This news becomes the latest event, so it's too late to report an action.
+  if edit @current is some(job) and job.stage is :just_acted { job.stage = :running }
 
   run = @canceled.pop_front() else panic("a run has been canceled")
   if @current?.run == run {
     @current = none
-    @is_running = false
-    @exits_left = @tree.node(@winder.node).depth
-    @entries_left.clear()
+    @route.plan_to_exit_all(@winder.node, @tree)
   } else {
     @waiting.swap_remove(run)
   }

@@ -61,6 +61,11 @@ internal const max_reach = Int(i32.max_value())
 
 internal type Reach = Int where 0 <= it <= max_reach
 
+// Whether all the routine's points are in range when they're measured from `origin`.
+internal fn Routine.fits_at(self, origin: Point) -> Bool {
+  @reach + origin.longer_axis() <= max_reach
+}
+
 pub type Script {
   pub readonly defaults: Settings,
   internal readonly scopes: List<Scope> = [],
@@ -288,10 +293,9 @@ fn Script.reach_of(self, routine: RoutineId) -> Reach fails Refusal {
 }
 
 // The reach of a routine whose origin is moved by `offset`, `count` times.
-internal fn extended_reach(reach: Reach, offset: Point, count: u32) -> Reach fails Refusal {
+fn extended_reach(reach: Reach, offset: Point, count: u32) -> Reach fails Refusal {
   spec total = reach + offset.extent() * count
   claim if total <= max_reach { succeeds and result == total } else { fails :too_far }
 
-  distance = max(Int(offset.east).abs(), Int(offset.north).abs())
-  Reach.of(reach + distance * count) else fail :too_far
+  Reach.of(reach + offset.longer_axis() * count) else fail :too_far
 }

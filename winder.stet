@@ -5,7 +5,7 @@ part proofs/winder
 import ./commands { Action, Settings }
 import ./events { Event }
 import ./observer { Observer }
-import ./scope_tree { NodeId, ScopeTree, root }
+import ./scope_tree { NodeId, ScopeTree, parent_is_inside, root }
 import ./script { ScopeId, Script }
 
 // The entry or exit that's under way. It's always that of the innermost scope.
@@ -37,14 +37,26 @@ internal fn Winder.begin_entry(edit self, child: NodeId) {
 
 internal fn Winder.begin_exit(edit self, tree: ScopeTree) {
   require not @is_crossing(), @node != root
-  proved require tree.has(@node),
-    @open_counts.get(tree.nodes[@node].scope) is some(count) and count > 0
+  proved require @counts_innermost(tree)
 
   claim never panics
 
   @open_counts[tree.node(@node).scope] -= 1
   @crossing = :exiting
   @actions_sent = 0
+}
+
+// Begins to enter `node` if it's one scope deeper, or else to exit the innermost scope toward it.
+internal fn Winder.begin_toward(edit self, node: NodeId, tree: ScopeTree) {
+  proved require node != @node, tree.is_child(node, @node) or tree.is_inside(@node, node)
+  proved require @node == root or @counts_innermost(tree)
+
+  if tree.node(node).depth > tree.node(@node).depth {
+    @begin_entry(node)
+  } else {
+    proof parent_is_inside(tree, @node, node)
+    @begin_exit(tree)
+  }
 }
 
 // Returns the next event of the entry or exit that's under way, or none if there isn't one.

@@ -10,13 +10,18 @@ spec fn Machine.can_run(self, job: Job) -> Bool {
     and job.stack.can_run(start, mission.routine.reach, @script, @tree)
 }
 
-// Where a job that isn't running will start or resume.
-spec fn Job.destination(self) -> NodeId { @suspended_in else @stack.top.node }
+// Where a job that isn't running will start or resume. It's kept apart from `Job.next_node`, which
+// it checks.
+spec fn Job.destination(self) -> NodeId {
+  if @stage is :suspended(node) { node } else { @stack.top.node }
+}
+
+spec fn Machine.is_running(self) -> Bool { @current?.stage is some(:running | :just_acted) }
 
 // The drone is in the mission's scopes, and perhaps in some more that the mission has just closed.
 spec fn Machine.is_in_mission(self) -> Bool {
-  @exits_left == 0
-    and @entries_left.is_empty()
+  @route.exits == 0
+    and @route.entries.is_empty()
     and @current is some(job)
     and @tree.is_inside(@winder.target(@tree), job.stack.top.node)
 }
@@ -24,7 +29,7 @@ spec fn Machine.is_in_mission(self) -> Bool {
 // What's left of the switch is the shortest way to the current job, or else out of every scope.
 spec fn Machine.is_in_switch(self) -> Bool {
   to = if @current is some(job) { job.destination() } else { root }
-  @tree.is_route(@winder.target(@tree), @exits_left, @entries_left, to)
+  @tree.is_route(@winder.target(@tree), @route.exits, @route.entries, to)
     and @winder.heads_for(to, @tree)
     and if @current is some(job) { @tree.is_inside(to, job.stack.top.node) }
 }
@@ -37,7 +42,7 @@ internal spec fn Machine.agrees_with(self, observer: Observer) -> Bool {
     and if observer.places_at_first_command is none {
       not @winder.is_crossing()
     } else {
-      @is_running or @winder.is_crossing()
+      @is_running() or @winder.is_crossing()
     }
 }
 
@@ -49,7 +54,7 @@ spec fn Machine.has_told(self, observer: Observer) -> Bool {
     and observer.canceled == @canceled.items()
     and observer.requests == @requests
     and observer.turns == @queue.next_turn
-    and if @is_running {
+    and if @is_running() {
       @current is some(job) and observer.running == job.run
     } else {
       observer.running is none
@@ -59,14 +64,14 @@ spec fn Machine.has_told(self, observer: Observer) -> Bool {
 
 spec fn Machine.has_jobs_for(self, bookmarks: SpecMap<Run, Bookmark>) -> Bool {
   every run, job in @waiting { bookmarks.get(run) == @bookmark_of(job) }
-    and if @current is some(job) { @is_running or bookmarks.get(job.run) == @bookmark_of(job) }
+    and if @current is some(job) { @is_running() or bookmarks.get(job.run) == @bookmark_of(job) }
 }
 
 spec fn Machine.has_job_for(self, run: Run) -> Bool { @current?.run == run or @waiting.has(run) }
 
 spec fn Machine.bookmark_of(self, job: Job) -> Bookmark {
   bookmark = Bookmark { scopes: @tree.path(job.destination()) }
-  if job.suspended_in is none { return bookmark }
+  if job.stage is not :suspended(_) { return bookmark }
   Bookmark { ..bookmark, suspended_with: @script.settings_in(bookmark.scopes) }
 }
 
@@ -139,7 +144,7 @@ internal spec fn Machine.has_just_sent(
 internal spec fn Machine.acts_from_origin(self, event: Event?) -> Bool {
   some(:command(:act(action))) = event else return true
   @is_crossing()
-    or (@is_running
+    or (@is_running()
       and @current is some(job)
       and job.stack.has_just_sent(action, job.origin.east, job.origin.north, @script))
 }
@@ -166,7 +171,7 @@ spec fn Machine.is_shift_of(self, earlier: Machine, run: Run, offset: Point) -> 
 
 // The running job is just past an action, and the drone is still in the scopes that it was sent in.
 spec fn Machine.can_take_back_action(self) -> Bool {
-  @is_running
+  @is_running()
     and not @winder.is_crossing()
     and @current is some(job)
     and job.stack.is_after_action(@script)
@@ -175,16 +180,16 @@ spec fn Machine.can_take_back_action(self) -> Bool {
 
 // Whether the running job has gone back one instruction, and nothing else has changed.
 spec fn Machine.is_report_of(self, earlier: Machine) -> Bool {
-  identical(self, Machine { ..earlier, current: @current, has_just_acted: false })
+  identical(self, Machine { ..earlier, current: @current })
     and earlier.current is some(was)
     and @current is some(job)
-    and job == Job { ..was, stack: job.stack }
+    and job == Job { ..was, stack: job.stack, stage: :running }
     and job.stack.is_one_before(was.stack)
 }
 
 // The run whose action is the latest event, unless that has been reported as not done.
 internal spec fn Machine.acting_run(self) -> Run? {
-  if @has_just_acted { @current?.run } else { none }
+  if @current?.stage is some(:just_acted) { @current?.run } else { none }
 }
 
 // The action that the run has just sent and that can still be reported, or else its next
@@ -197,11 +202,12 @@ internal spec fn Machine.pending_step(self, run: Run) -> ActionStep? {
 // Whether each run whose next instruction was an action has it pending still, unless the event is
 // that it's canceled.
 internal spec fn Machine.keeps_next_actions(self, earlier: Machine, event: Event?) -> Bool {
-  @has_just_acted == (event is some(:command(:act(_))) and not @is_crossing()) and every run: Run {
-    if earlier.acting_run() != run and earlier.pending_step(run) is some(step) {
-      event == :canceled(run) or (@pending_step(run) == step and event != :finished(run))
+  (@acting_run() is not none) == (event is some(:command(:act(_))) and not @is_crossing())
+    and every run: Run {
+      if earlier.acting_run() != run and earlier.pending_step(run) is some(step) {
+        event == :canceled(run) or (@pending_step(run) == step and event != :finished(run))
+      }
     }
-  }
 }
 
 internal spec fn Machine.moves_pending_step(
@@ -236,7 +242,7 @@ internal spec fn Machine.has_sent_pending_step(
 }
 
 proof fn own_action_keeps_the_rules(earlier: Machine, now: Machine, action: Action) {
-  require now.is_running, now.is_free_to_choose(), now.flies(earlier.script)
+  require now.is_running(), now.is_free_to_choose(), now.flies(earlier.script)
   require action.is_neutral()
   require every observer: Observer {
     if earlier.agrees_with(observer) { now.agrees_with(observer) and observer.can_run_act() }
@@ -253,6 +259,7 @@ internal proof fn own_action_is_pending(
 ) {
   require machine.flies(script), machine.agrees_with(observer.after(event))
   require machine.acts_from_origin(event)
-  require machine.has_just_acted == (event is some(:command(:act(_))) and not machine.is_crossing())
+  require (machine.acting_run() is not none)
+    == (event is some(:command(:act(_))) and not machine.is_crossing())
   claim machine.has_sent_pending_step(event, observer, script)
 }

@@ -13,6 +13,11 @@ internal spec fn Winder.agrees_with(self, script: Script, tree: ScopeTree) -> Bo
     }
 }
 
+// Whether the innermost scope is counted as open, so that an exit can take it off the count.
+spec fn Winder.counts_innermost(self, tree: ScopeTree) -> Bool {
+  tree.has(@node) and @open_counts.get(tree.nodes[@node].scope) is some(count) and count > 0
+}
+
 // Whether the events so far could have left an observer like this.
 internal spec fn Winder.has_told(
   self,
