@@ -6,7 +6,7 @@
 
 part proofs/call_stack
 
-import ./commands { Action, Point }
+import ./commands { Action, Point, Total }
 import ./scope_tree { NodeId, ScopeTree, next_id, root }
 import ./script { Call, MissionId, Script, ScopeId, max_reach }
 
@@ -85,15 +85,15 @@ internal fn CallStack.act_in(
   claim if result is some(action) {
     @top.node == here
       and action.is_neutral()
-      and @is_after_action(script)
-      and @has_just_sent(action, origin.east, origin.north, script)
+      and @last_step(script, tree) is some(step)
+      and step.is_sent_as(action, origin.total())
   } else {
     @top.node != here or @is_finished(script)
   }
 
   claim if old @top.node != here or (old self).is_finished(script) {
     result is none and self == old self
-  } else if (old self).is_before_action(script) {
+  } else if (old self).next_step(script, old tree) is not none {
     result is not none and (old self).is_one_before(self)
   }
 
@@ -106,7 +106,7 @@ internal fn CallStack.act_in(
     invariant tree.is_child(@top.node, here) or tree.is_inside(here, @top.node)
     invariant if old @top.node != here
         or (old self).is_finished(script)
-        or (old self).is_before_action(script) {
+        or (old self).next_step(script, old tree) is not none {
       self == old self
     }
 
@@ -137,9 +137,11 @@ internal fn CallStack.step(
   // The mission opens one scope, or stays where it is, or returns out of some.
   claim tree.is_child(@top.node, old @top.node) or tree.is_inside(old @top.node, @top.node)
   claim if result is some(action) { @top.node == old @top.node and action.is_neutral() }
-  claim if result is some(action) { @has_just_sent(action, origin.east, origin.north, script) }
-  claim if result is not none { @is_after_action(script) }
-  claim if (old self).is_before_action(script) {
+  claim if result is some(action) {
+    @last_step(script, tree) is some(step) and step.is_sent_as(action, origin.total())
+  }
+
+  claim if (old self).next_step(script, old tree) is not none {
     result is not none and (old self).is_one_before(self)
   }
 

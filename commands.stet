@@ -44,12 +44,21 @@ internal spec fn Action.is_neutral(self) -> Bool {
   self is :fly_to(_) | :photograph(_) | :swap_battery
 }
 
-// Whether this is `scripted`, with its point so many meters further east and north.
-internal spec fn Action.is_moved_from(self, scripted: Action, east: Int, north: Int) -> Bool {
-  match (scripted, self) {
+// A sum of points, which has no limit.
+internal spec data Total { east: Int = 0, north: Int = 0 }
+
+internal spec fn Total.plus(self, point: Point) -> Total {
+  Total { east: @east + point.east, north: @north + point.north }
+}
+
+internal spec fn Point.total(self) -> Total { Total {}.plus(self) }
+
+// Whether this is `earlier`, with its point moved by `offset`.
+internal spec fn Action.is_moved_from(self, earlier: Action, offset: Total) -> Bool {
+  match (earlier, self) {
     (:fly_to(from), :fly_to(to)) | (:photograph(from), :photograph(to)) =>
-      to.east == from.east + east and to.north == from.north + north
-    else => self == scripted
+      to.total() == offset.plus(from)
+    else => self == earlier
   }
 }
 

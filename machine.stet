@@ -3,7 +3,7 @@
 part proofs/machine
 
 import ./call_stack { ActionStep, CallStack, can_start_all, starts_of }
-import ./commands { Action, Command, Point, Settings }
+import ./commands { Action, Command, Point, Settings, Total }
 import ./events { Event, Progress, Run, RunStatus }
 import ./observer { Bookmark, Control, Observer, is_choice, is_first }
 import ./run_queue { RunQueue, Standing }
@@ -137,9 +137,11 @@ pub fn Machine.request(
 
   claim if succeeds { result.mission == mission }
   claim if succeeds {
-    @origin_of(result) == origin and (old self).job_of(result) is none and every other: Run {
-      other == result or @job_of(other) == (old self).job_of(other)
-    }
+    @origin_of(result) == origin.total()
+      and (old self).job_of(result) is none
+      and every other: Run {
+        other == result or @job_of(other) == (old self).job_of(other)
+      }
   }
 
   claim every observer: Observer {
@@ -197,7 +199,6 @@ pub fn Machine.set_urgency(edit self, run: Run, urgency: Int) fails Refusal {
 pub fn Machine.shift(edit self, run: Run, offset: Point) fails Refusal {
   claim never panics
   claim if succeeds { @is_shift_of(old self, run, offset) } else { identical(self, old self) }
-  claim if succeeds { @moves_pending_step(old self, run, offset) }
   claim every observer: Observer {
     if (old self).agrees_with(observer) {
       @agrees_with(observer)
@@ -221,7 +222,6 @@ pub fn Machine.shift(edit self, run: Run, offset: Point) fails Refusal {
 pub fn Machine.report_not_done(edit self) fails Refusal {
   claim never panics
   claim if succeeds { @is_report_of(old self) } else { identical(self, old self) }
-  claim every run: Run { @pending_step(run) == (old self).pending_step(run) }
   claim every observer: Observer {
     if (old self).agrees_with(observer) {
       @agrees_with(observer)
@@ -264,8 +264,7 @@ fn Machine.standing_of(self, run: Run) -> Standing fails Refusal {
 pub fn Machine.next(edit self) -> Event? {
   claim never panics except [next_id]
   claim @keeps_the_rules(old self, result)
-  claim @keeps_origins(old self) and @acts_from_origin(result)
-  claim @keeps_next_actions(old self, result)
+  claim @sends_pending_step(result) and @keeps_runs_in_place(old self, result)
 
   // However urgent a waiting job is, no mission moves while an entry or exit is under way.
   claim if (old @winder).is_crossing() {

@@ -3,10 +3,10 @@
 part proofs/proved
 
 import ./call_stack { ActionStep }
-import ./commands { Action, Point, Settings }
+import ./commands { Action, Point, Settings, Total }
 import ./drone { Drone }
 import ./events { Event, Run }
-import ./machine { Machine, own_action_is_pending }
+import ./machine { Machine }
 import ./observer { Control, Observer }
 import ./scope_tree { next_id }
 import ./script { MissionId, Refusal, ScopeId, Script }
@@ -214,7 +214,7 @@ pub fn every_point_moves_by_its_shifts(script: Script, operations: [Operation]) 
     match operation {
       :request(mission, urgency, origin) => {
         _run = machine.request(mission, urgency, origin) catch _ { continue }
-        spec totals = totals.with_entry(_run, Total {}.plus(origin))
+        spec totals = totals.with_entry(_run, origin.total())
         spec observer = observer.after_request(_run, urgency, machine.first_scopes(mission))
       }
       :control(control, run) => {
@@ -232,7 +232,9 @@ pub fn every_point_moves_by_its_shifts(script: Script, operations: [Operation]) 
           and if _event is some(:command(:act(action))) and not machine.is_crossing() {
             observer.running is some(run)
               and totals.get(run) is some(total)
-              and machine.has_just_sent(run, action, total.east, total.north)
+              and machine.acting_run() == run
+              and machine.pending_step(run) is some(step)
+              and step.is_sent_as(action, total)
           }
 
         spec observer = observer.after(_event)
@@ -241,13 +243,6 @@ pub fn every_point_moves_by_its_shifts(script: Script, operations: [Operation]) 
   }
 
   proof_only(is_in_place)
-}
-
-// A sum of points, which has no limit.
-spec data Total { east: Int = 0, north: Int = 0 }
-
-spec fn Total.plus(self, point: Point) -> Total {
-  Total { east: @east + point.east, north: @north + point.north }
 }
 
 // A report is accepted just when the latest event is an unreported action of a run's own steps, and
@@ -295,7 +290,6 @@ pub fn every_reported_action_comes_back(
       :next => {
         spec earlier = machine
         _event = machine.next()
-        proof own_action_is_pending(machine, _event, observer, script)
         proof attempts_follow_event(log, earlier, machine, _event, observer, script)
         spec is_right = is_right and log.allows(_event, machine.is_crossing(), observer)
         spec log = log.after(_event, machine.is_crossing(), observer)
@@ -350,7 +344,7 @@ spec fn ActionLog.allows(self, event: Event?, is_crossing: Bool, observer: Obser
   some(:command(:act(action))) = event else return true
   run = observer.running else return false
   first = @reported().get(run) else return true
-  action.is_moved_from(first.action, first.shifts.east, first.shifts.north)
+  action.is_moved_from(first.action, first.shifts)
     and observer.open == first.scopes
     and observer.settings == first.settings
 }

@@ -24,50 +24,28 @@ internal spec fn can_start_all(starts: [CallStack], script: Script, tree: ScopeT
   }
 }
 
-// Whether `action` is that of the instruction just run, moved by the repeats that it's in and then
-// by so many meters east and north.
-internal spec fn CallStack.has_just_sent(
-  self,
-  action: Action,
-  east: Int,
-  north: Int,
-  script: Script,
-) -> Bool {
-  script.code.get(Int(@top.address) - 1) is some(:act(scripted))
-    and action.is_moved_from(scripted, @top.offset.east + east, @top.offset.north + north)
+// One of a mission's own actions as the script has it, how far the repeats around it move it, and
+// the scopes that it's in.
+internal spec data ActionStep { scripted: Action, offset: Point, scopes: List<ScopeId> }
+
+// Whether `action` is this step, measured from `origin`.
+internal spec fn ActionStep.is_sent_as(self, action: Action, origin: Total) -> Bool {
+  action.is_moved_from(@scripted, origin.plus(@offset))
 }
 
-// Whether the instruction before the next is an action, which can be run again.
-internal spec fn CallStack.is_after_action(self, script: Script) -> Bool {
-  script.code.get(Int(@top.address) - 1) is some(:act(_)) and @top.round == 0
+// The next instruction, if it's an action.
+internal spec fn CallStack.next_step(self, script: Script, tree: ScopeTree) -> ActionStep? {
+  @top.step_at(@top.address, script, tree)
 }
 
-internal spec fn CallStack.is_before_action(self, script: Script) -> Bool {
-  script.code.get(Int(@top.address)) is some(:act(_))
+// The instruction before that, if it's an action that can be run again.
+internal spec fn CallStack.last_step(self, script: Script, tree: ScopeTree) -> ActionStep? {
+  if @top.round == 0 { @top.step_at(Int(@top.address) - 1, script, tree) } else { none }
 }
 
-// An action as the script has it, how far it's to be moved, and the scopes that it's in.
-internal spec data ActionStep { scripted: Action, east: Int, north: Int, scopes: List<ScopeId> }
-
-internal spec fn ActionStep.moved_by(self, offset: Point) -> ActionStep {
-  ActionStep { ..self, east: @east + offset.east, north: @north + offset.north }
-}
-
-// The instruction that's `back` before the next, if it's an action.
-internal spec fn CallStack.action_step(
-  self,
-  back: Int,
-  origin: Point,
-  script: Script,
-  tree: ScopeTree,
-) -> ActionStep? {
-  some(:act(scripted)) = script.code.get(Int(@top.address) - back) else return none
-  ActionStep {
-    scripted,
-    east: Int(origin.east) + @top.offset.east,
-    north: Int(origin.north) + @top.offset.north,
-    scopes: tree.path(@top.node),
-  }
+spec fn Frame.step_at(self, address: Int, script: Script, tree: ScopeTree) -> ActionStep? {
+  some(:act(scripted)) = script.code.get(address) else return none
+  ActionStep { scripted, offset: @offset, scopes: tree.path(@node) }
 }
 
 // Whether this is `earlier`, one instruction further back.

@@ -118,36 +118,7 @@ spec fn Machine.job_of(self, run: Run) -> Job? {
   if @current?.run == run { @current } else { @waiting.get(run) }
 }
 
-internal spec fn Machine.origin_of(self, run: Run) -> Point? { @job_of(run)?.origin }
-
-// Whether each run that the machine still has is where it was.
-spec fn Machine.keeps_origins(self, earlier: Machine) -> Bool {
-  every run: Run {
-    @origin_of(run) is none or @origin_of(run) == earlier.origin_of(run)
-  }
-}
-
-// An action that has just been sent is the running run's own, unless it's part of an entry or exit.
-internal spec fn Machine.is_crossing(self) -> Bool { @winder.is_crossing() }
-
-// Whether `action` is the step that `run` has just taken, from an origin at `east` and `north`.
-internal spec fn Machine.has_just_sent(
-  self,
-  run: Run,
-  action: Action,
-  east: Int,
-  north: Int,
-) -> Bool {
-  @job_of(run) is some(job) and job.stack.has_just_sent(action, east, north, @script)
-}
-
-internal spec fn Machine.acts_from_origin(self, event: Event?) -> Bool {
-  some(:command(:act(action))) = event else return true
-  @is_crossing()
-    or (@is_running()
-      and @current is some(job)
-      and job.stack.has_just_sent(action, job.origin.east, job.origin.north, @script))
-}
+internal spec fn Machine.origin_of(self, run: Run) -> Total? { (try @job_of(run)).origin.total() }
 
 spec fn Machine.has_room_to_shift(self, run: Run, offset: Point) -> Bool {
   job = @job_of(run) else return false
@@ -158,23 +129,21 @@ spec fn Machine.has_room_to_shift(self, run: Run, offset: Point) -> Bool {
 }
 
 // Whether the run's origin has moved by `offset`, and nothing else has changed.
-spec fn Machine.is_shift_of(self, earlier: Machine, run: Run, offset: Point) -> Bool {
+internal spec fn Machine.is_shift_of(self, earlier: Machine, run: Run, offset: Point) -> Bool {
   identical(self, Machine { ..earlier, current: @current, waiting: @waiting })
     and @current?.run == earlier.current?.run
     and every other: Run { other == run or @job_of(other) == earlier.job_of(other) }
     and earlier.job_of(run) is some(was)
     and @job_of(run) is some(job)
     and job == Job { ..was, origin: job.origin }
-    and job.origin.east == Int(was.origin.east) + offset.east
-    and job.origin.north == Int(was.origin.north) + offset.north
+    and job.origin.total() == was.origin.total().plus(offset)
 }
 
 // The running job is just past an action, and the drone is still in the scopes that it was sent in.
 spec fn Machine.can_take_back_action(self) -> Bool {
-  @is_running()
-    and not @winder.is_crossing()
+  not @winder.is_crossing()
     and @current is some(job)
-    and job.stack.is_after_action(@script)
+    and job.stack.last_step(@script, @tree) is not none
     and job.stack.top.node == @winder.node
 }
 
@@ -196,49 +165,36 @@ internal spec fn Machine.acting_run(self) -> Run? {
 // instruction if that's an action.
 internal spec fn Machine.pending_step(self, run: Run) -> ActionStep? {
   job = try @job_of(run)
-  job.stack.action_step(Int(@acting_run() == run), job.origin, @script, @tree)
-}
-
-// Whether each run whose next instruction was an action has it pending still, unless the event is
-// that it's canceled.
-internal spec fn Machine.keeps_next_actions(self, earlier: Machine, event: Event?) -> Bool {
-  (@acting_run() is not none) == (event is some(:command(:act(_))) and not @is_crossing())
-    and every run: Run {
-      if earlier.acting_run() != run and earlier.pending_step(run) is some(step) {
-        event == :canceled(run) or (@pending_step(run) == step and event != :finished(run))
-      }
-    }
-}
-
-internal spec fn Machine.moves_pending_step(
-  self,
-  earlier: Machine,
-  run: Run,
-  offset: Point,
-) -> Bool {
-  @acting_run() == earlier.acting_run() and every other: Run {
-    if earlier.pending_step(other) is some(step) {
-      @pending_step(other) == if other == run { step.moved_by(offset) } else { step }
-    }
+  if job.stage is :just_acted {
+    job.stack.last_step(@script, @tree)
+  } else {
+    job.stack.next_step(@script, @tree)
   }
 }
 
-// Whether an event that's a run's own action is its pending step, sent in that step's scopes and
-// settings. `observer` hasn't seen the event.
-internal spec fn Machine.has_sent_pending_step(
-  self,
-  event: Event?,
-  observer: Observer,
-  script: Script,
-) -> Bool {
+// An action that has just been sent is part of an entry or exit if one is under way.
+internal spec fn Machine.is_crossing(self) -> Bool { @winder.is_crossing() }
+
+// Whether a run is acting just when the event is its own action, and that action is its pending
+// step, measured from its origin.
+internal spec fn Machine.sends_pending_step(self, event: Event?) -> Bool {
   if @is_crossing() { return @acting_run() is none }
   some(:command(:act(action))) = event else return @acting_run() is none
-  observer.running is some(run)
-    and @acting_run() == run
+  @acting_run() is some(run)
     and @pending_step(run) is some(step)
-    and action.is_moved_from(step.scripted, step.east, step.north)
-    and observer.open == step.scopes
-    and observer.settings == script.settings_in(step.scopes)
+    and @origin_of(run) is some(origin)
+    and step.is_sent_as(action, origin)
+}
+
+// Whether an event has moved no run's origin, and each run whose next instruction was an action has
+// it pending still, unless the event is that it's canceled.
+internal spec fn Machine.keeps_runs_in_place(self, earlier: Machine, event: Event?) -> Bool {
+  every run: Run {
+    (@origin_of(run) is none or @origin_of(run) == earlier.origin_of(run))
+      and if earlier.acting_run() != run and earlier.pending_step(run) is some(step) {
+        event == :canceled(run) or (@pending_step(run) == step and event != :finished(run))
+      }
+  }
 }
 
 proof fn own_action_keeps_the_rules(earlier: Machine, now: Machine, action: Action) {
@@ -249,17 +205,4 @@ proof fn own_action_keeps_the_rules(earlier: Machine, now: Machine, action: Acti
   }
 
   claim now.keeps_the_rules(earlier, :command(:act(action)))
-}
-
-internal proof fn own_action_is_pending(
-  machine: Machine,
-  event: Event?,
-  observer: Observer,
-  script: Script,
-) {
-  require machine.flies(script), machine.agrees_with(observer.after(event))
-  require machine.acts_from_origin(event)
-  require (machine.acting_run() is not none)
-    == (event is some(:command(:act(_))) and not machine.is_crossing())
-  claim machine.has_sent_pending_step(event, observer, script)
 }

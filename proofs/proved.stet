@@ -94,19 +94,22 @@ proof fn log_follows_event(log: RunLog, observer: Observer, event: Event?, scrip
 
 spec fn has_origins(machine: Machine, totals: SpecMap<Run, Total>) -> Bool {
   every run: Run {
-    if machine.origin_of(run) is some(origin) { totals.get(run) == Total {}.plus(origin) }
+    if machine.origin_of(run) is some(origin) { totals.get(run) == origin }
   }
 }
 
 // Whether each attempt's run is still at the step that sent it.
 spec fn ActionLog.describes(self, machine: Machine, script: Script) -> Bool {
   machine.acting_run() == @acting and every run, attempt in @attempts {
-    machine.pending_step(run) is some(step) and attempt.is_of(step, script)
+    machine.pending_step(run) is some(step)
+      and machine.origin_of(run) is some(origin)
+      and attempt.is_of(step, origin, script)
   }
 }
 
-spec fn Attempt.is_of(self, step: ActionStep, script: Script) -> Bool {
-  @action.is_moved_from(step.scripted, step.east - @shifts.east, step.north - @shifts.north)
+spec fn Attempt.is_of(self, step: ActionStep, origin: Total, script: Script) -> Bool {
+  unshifted = Total { east: origin.east - @shifts.east, north: origin.north - @shifts.north }
+  step.is_sent_as(@action, unshifted)
     and @scopes == step.scopes
     and @settings == script.settings_in(@scopes)
 }
@@ -119,8 +122,10 @@ proof fn attempts_follow_shift(
   offset: Point,
   script: Script,
 ) {
-  require log.describes(earlier, script), now.moves_pending_step(earlier, run, offset)
+  require log.describes(earlier, script), now.is_shift_of(earlier, run, offset)
   claim log.after_shift(run, offset).describes(now, script)
+
+  prove every other: Run { now.pending_step(other) == earlier.pending_step(other) }
 }
 
 proof fn attempts_follow_event(
@@ -131,8 +136,8 @@ proof fn attempts_follow_event(
   observer: Observer,
   script: Script,
 ) {
-  require log.describes(earlier, script), now.keeps_next_actions(earlier, event)
-  require now.has_sent_pending_step(event, observer, script)
+  require log.describes(earlier, script), now.keeps_runs_in_place(earlier, event)
+  require now.sends_pending_step(event), now.flies(script), now.agrees_with(observer.after(event))
 
   claim log.allows(event, now.is_crossing(), observer)
   claim log.after(event, now.is_crossing(), observer).describes(now, script)
