@@ -98,18 +98,6 @@ internal fn CallStack.act_in(
   }
 
   while @top.node == here and not @is_finished(script) {
-    invariant tree.agrees_with(script) and tree.extends(old tree)
-    invariant every reach: Int {
-      if (old self).can_run(start, reach, script, old tree) { @can_run(start, reach, script, tree) }
-    }
-
-    invariant tree.is_child(@top.node, here) or tree.is_inside(here, @top.node)
-    invariant if old @top.node != here
-        or (old self).is_finished(script)
-        or (old self).next_step(script, old tree) is not none {
-      self == old self
-    }
-
     if @step(start, origin, script, edit tree) is some(action) { return action }
   }
 

@@ -47,8 +47,10 @@ pub fn every_mission_resumes_as_it_was(
   spec start = state_of(drone)
   for operation in operations {
     invariant holds and session.machine.flies(script)
+
+    // The drone's state depends only on the open scopes, both now and at each suspension.
     invariant events_lead_to(session.observer, script, start, state_of(drone))
-    invariant log.remembers(session.observer, script, start)
+      and log.remembers(session.observer, script, start)
 
     spec earlier = session
     spec was = state_of(drone)
