@@ -106,12 +106,7 @@ does so wherever a shift or an interruption has left the drone.
 
 **The defaults are never sent at the start.** The machine takes it that the drone has them, and only
 sends changes. A drone that starts at its own 30 m photographs there, although the script and
-`machine.settings()` say 60 m. So start it with the script's:
-
-```stet
-var script = Script.new(Settings { height: 60 })
-var drone = Drone.new(full_charge: 1000, settings: script.defaults)
-```
+`machine.settings()` say 60 m. So start it with `settings: script.defaults`.
 
 Set a real drone's height, speed, zoom and band from `script.defaults` before the first command.
 
@@ -133,57 +128,74 @@ machine's run, if both its number and its mission match one here.
 
 ## When the battery runs low
 
-If the drone refuses a photo, a flight or a battery swap of a run's own steps, report it before you
-ask for the next event. Otherwise it counts as done, and the run can finish without it.
+The drone will take a photo that leaves it too little charge to get home, so check before each photo
+or flight. If it would leave too little, call `report_not_done` instead of obeying it, and request an
+urgent battery change. That mission opens no scope, so the switch to it brings the drone home. This
+program takes 20 rows of 30 photos, 20 m apart, on a battery that's good for 4,000 m.
 
 ```stet
 import local/missions { Drone, Machine, Point, Scope, Script }
+
+const home = Point {}
+const full_charge = 4000
+
+// The drone uses one unit of charge for each meter of a leg, rounded up.
+fn leg(from: Point, to: Point) -> F64 {
+  east = F64(to.east) - F64(from.east)
+  north = F64(to.north) - F64(from.north)
+  (east * east + north * north).sqrt().ceil()
+}
+
+fn can_visit_and_get_home(from: Point, place: Point, charge: u32) -> Bool {
+  leg(from, place) + leg(place, home) <= F64(charge)
+}
 
 fn main() {
   var script = Script.new()
   flight = script.add_scope(Scope {
     name: "flight",
     entry: [:take_off, :start_camera],
-    exit: [:stop_camera, :fly_to(Point {}), :land],
+    exit: [:stop_camera, :fly_to(home), :land],
   })
 
-  photos = script.add_routine([
-    :act(:photograph(Point { east: 100 })),
-    :act(:photograph(Point { east: -100 })),
-  ])
-  survey = script.add_mission("survey", [:inside([flight], photos)])
+  photo = script.add_routine([:act(:photograph(Point {}))])
+  row = script.add_routine([:repeat(30, Point { east: 20 }, photo)])
+  field = script.add_routine([:repeat(20, Point { north: 20 }, row)])
+  survey = script.add_mission("survey", [:inside([flight], field)])
   battery_change = script.add_mission("battery change", [:act(:swap_battery)])
 
-  var drone = Drone.new(full_charge: 250, settings: script.defaults)
+  var drone = Drone.new(full_charge, settings: script.defaults)
   var machine = Machine.new(script)
   machine.request(survey)
   while machine.next_command() is some(command) {
-    Console.print("{command}")
-    drone.obey(command) catch :battery_too_low {
-      Console.print("  refused")
-      machine.report_not_done()
-      machine.request(battery_change, urgency: 1)
+    if command is :act(:photograph(place) | :fly_to(place))
+        and not can_visit_and_get_home(drone.place, place, drone.charge) {
+      if can_visit_and_get_home(home, place, full_charge) {
+        Console.print("changing the battery before {place}")
+        machine.report_not_done()
+        machine.request(battery_change, urgency: 1)
+      } else {
+        Console.print("skipping {place}, which is too far even for a full battery")
+      }
+    } else {
+      drone.obey(command)
     }
   }
+
+  Console.print("{drone.photos.size} photos taken")
+  if not drone.is_flying { Console.print("landed at {drone.place}") }
 }
 ```
 
 ```text
-take off
-start camera
-photograph (100, 0)
-photograph (-100, 0)
-  refused
-stop camera
-fly to (0, 0)
-land
-swap battery
-take off
-start camera
-photograph (-100, 0)
-stop camera
-fly to (0, 0)
-land
+changing the battery before (260, 60)
+changing the battery before (260, 120)
+changing the battery before (220, 180)
+changing the battery before (180, 240)
+changing the battery before (100, 300)
+changing the battery before (0, 360)
+600 photos taken
+landed at (0, 0)
 ```
 
 The run goes on as if the action had never been sent. So it's suspended if it's held or outranked,
@@ -192,11 +204,9 @@ all the shifts accepted by then, unless you cancel the run. Requests and control
 after the report.
 
 It has these limits:
-- **You must still keep enough charge for the flight home.** An action of an entry or exit routine
-  can't be reported, and the drone will take a photo that leaves it too little to get back.
-  demo/main.stet keeps a reserve.
-- **A point that a full battery can't reach comes back for as long as you report it,** so the loop
-  above would never end. To give up on the point, don't report it. Or cancel the run.
+- **An action of an entry or exit routine can't be reported,** so always keep the charge for those.
+- **A point that a full battery can't reach comes back for as long as you report it,** so the program
+  above skips such a point. You could cancel the run instead.
 - The battery change has to be more urgent than the run, or the action comes straight back.
 
 ## What a switch costs
